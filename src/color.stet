@@ -1,0 +1,72 @@
+// Works out the color that a sample shows under a lamp, in CIELAB.
+import ./spectrum { Level, Reflectance, Spectrum }
+
+// A lamp's power at each wavelength, on any scale.
+pub data Lamp { name: Text, power: Spectrum }
+
+// How much each wavelength adds to X, Y and Z. These are an observer's color matching functions,
+// with no lamp multiplied in.
+pub data Weights { x: Spectrum, y: Spectrum, z: Spectrum }
+
+// No reflectance up to 2 gives a coordinate beyond 570.
+pub type Coordinate = F64 where -1000.0 <= it <= 1000.0
+
+// `lightness` is L*, `red` is a* and `yellow` is b*. Green and blue are negative.
+pub data Color { lightness: Coordinate, red: Coordinate, yellow: Coordinate }
+
+// Each case holds the lamp's name.
+pub type LampError = other_wavelengths(Text) | no_white(Text)
+
+LampError is Shown {
+  fn text(self) -> Text {
+    match self {
+      :other_wavelengths(lamp) => "lamp {lamp} and the color weights have different wavelengths"
+      :no_white(lamp) => "under lamp {lamp}, a white's X, Y or Z is zero or out of range"
+    }
+  }
+}
+
+// A lamp as the observer sees it. Each list holds the share of a perfect white's X, Y or Z that
+// comes from each wavelength.
+pub type Light { pub readonly lamp: Lamp, x: List<F64>, y: List<F64>, z: List<F64> }
+
+pub fn Light.new(lamp: Lamp, weights: Weights) -> Light fails LampError {
+  claim if succeeds { identical(result.lamp, lamp) }
+
+  Light {
+    lamp,
+    x: shares_of_white(lamp, weights.x),
+    y: shares_of_white(lamp, weights.y),
+    z: shares_of_white(lamp, weights.z),
+  }
+}
+
+fn shares_of_white(lamp: Lamp, weight: Spectrum) -> List<F64> fails LampError {
+  if not lamp.power.has_wavelengths_of(weight) { fail :other_wavelengths(lamp.name) }
+
+  parts = List.filled_by(weight.values.size, i => lamp.power.values[i] * weight.values[i])
+  var white = 0.0
+  for part in parts { white += part }
+
+  // CIELAB measures a color against the lamp's own white, so there has to be one to divide by.
+  if white < F64.smallest_normal() or not white.is_finite() { fail :no_white(lamp.name) }
+  parts.map(part => part / white)
+}
+
+pub fn Light.color_of(self, sample: Reflectance) -> Color {
+  require sample.has_wavelengths_of(@lamp.power)
+
+  x = response(sample.values, @x)
+  y = response(sample.values, @y)
+  z = response(sample.values, @z)
+  Color { lightness: 116.0 * y - 16.0, red: 500.0 * (x - y), yellow: 200.0 * (y - z) }
+}
+
+// Returns CIELAB's f of the sample's X, Y or Z, taken relative to the white's. That's a cube root,
+// which gives way to a straight line near black.
+fn response(reflectance: [Level], shares: [F64]) -> F64 {
+  var ratio = 0.0
+  for i, share in shares { ratio += share * reflectance[i] }
+
+  if ratio > 216.0 / 24389.0 { ratio.cbrt() } else { (24389.0 / 27.0 * ratio + 16.0) / 116.0 }
+}
