@@ -1,0 +1,128 @@
+// Measures how far one color is from another, and in which direction.
+import ./color { Color }
+
+// A difference in color, to a hundredth.
+pub type Amount = Decimal(2)
+
+// `cielab` is the plain distance ΔE*ab. `cmc` is CMC(l:c), the usual formula for textiles.
+pub type Formula = cielab | cmc(CmcWeights)
+
+// A larger weight forgives more. Most buyers use 2 and 1.
+pub data CmcWeights { lightness: CmcWeight, chroma: CmcWeight }
+pub type CmcWeight = Decimal(2) where it > 0
+
+// `total` is by the buyer's formula. The others are the signed ΔL*, Δa* and Δb*.
+pub data Difference { total: Amount, lightness: Amount, red: Amount, yellow: Amount }
+
+pub type Direction = lighter | darker | redder | greener | yellower | bluer
+
+// One part of a difference, such as 0.40 redder.
+pub data Shift { direction: Direction, amount: Amount }
+
+// Returns the ways in which the color is off, largest first.
+pub fn Difference.shifts(self) -> List<Shift> {
+  shifts = [
+    shift(@lightness, :lighter, :darker),
+    shift(@red, :redder, :greener),
+    shift(@yellow, :yellower, :bluer),
+  ]
+  shifts.filter(part => part.amount > 0).sorted_by(part => -part.amount)
+}
+
+fn shift(change: Amount, up: Direction, down: Direction) -> Shift {
+  Shift { direction: if change > 0 { up } else { down }, amount: change.abs() }
+}
+
+// How much lightness, chroma and hue each make a difference of 1.
+//
+// CMC takes these from the standard color. Keeping the master's for every comparison means that two
+// readings are as far apart whichever of them comes first.
+pub type Scale { lightness: Unit, chroma: Unit, hue: Unit }
+
+// This holds the unit for any CmcWeight.
+type Unit = F64 where 0.001 <= it <= 1e18
+
+pub fn Scale.new(formula: Formula, master: Color) -> Scale {
+  match formula {
+    :cielab => Scale { lightness: 1.0, chroma: 1.0, hue: 1.0 }
+    :cmc(weights) => cmc_scale(weights, master)
+  }
+}
+
+// The constants are those of ISO 105-J03.
+fn cmc_scale(weights: CmcWeights, master: Color) -> Scale {
+  lightness = master.lightness
+  chroma = chroma_of(master)
+  hue = master.yellow.atan2(master.red).to_degrees().floor_mod(360.0)
+
+  s_l = if lightness < 16.0 { 0.511 } else { 0.040975 * lightness / (1.0 + 0.01765 * lightness) }
+  s_c = 0.0638 * chroma / (1.0 + 0.0131 * chroma) + 0.638
+  f = (chroma.powi(4) / (chroma.powi(4) + 1900.0)).sqrt()
+  t = if 164.0 <= hue <= 345.0 {
+    0.56 + (0.2 * (hue + 168.0).to_radians().cos()).abs()
+  } else {
+    0.36 + (0.4 * (hue + 35.0).to_radians().cos()).abs()
+  }
+
+  Scale {
+    lightness: F64(weights.lightness) * s_l,
+    chroma: F64(weights.chroma) * s_c,
+    hue: s_c * (f * t + 1.0 - f),
+  }
+}
+
+fn chroma_of(color: Color) -> F64 { (color.red * color.red + color.yellow * color.yellow).sqrt() }
+
+// Returns how `sample` differs from `reference`.
+pub fn Scale.difference(self, reference: Color, sample: Color) -> Difference {
+  claim result.total == @distance(reference, sample)
+  claim if sample == reference {
+    result == Difference { total: 0, lightness: 0, red: 0, yellow: 0 }
+  }
+
+  Difference {
+    total: @distance(reference, sample),
+    lightness: round_to_nearest(sample.lightness - reference.lightness),
+    red: round_to_nearest(sample.red - reference.red),
+    yellow: round_to_nearest(sample.yellow - reference.yellow),
+  }
+}
+
+// Returns just the total of the difference.
+pub fn Scale.distance(self, reference: Color, sample: Color) -> Amount {
+  claim if sample == reference { result == 0 }
+
+  round_up(@unrounded_distance(reference, sample))
+}
+
+fn Scale.unrounded_distance(self, reference: Color, sample: Color) -> F64 {
+  claim if sample == reference { result.abs() <= 1e-10 }
+
+  red = sample.red - reference.red
+  yellow = sample.yellow - reference.yellow
+  chroma = chroma_of(sample) - chroma_of(reference)
+
+  // Hue is the part of the change in a* and b* that isn't chroma. If there's none, rounding can
+  // leave this just below zero.
+  hue_squared = max(red * red + yellow * yellow - chroma * chroma, 0.0)
+
+  lightness_units = (sample.lightness - reference.lightness) / @lightness
+  chroma_units = chroma / @chroma
+  hue_units_squared = hue_squared / (@hue * @hue)
+  (lightness_units * lightness_units + chroma_units * chroma_units + hue_units_squared).sqrt()
+}
+
+// Rounds up, so that 1.004 can't slip under a limit of 1.00. Rounding to millionths comes first, so
+// that floating-point noise can't push an exact 1.00 over it.
+fn round_up(distance: F64) -> Amount {
+  claim if distance.abs() <= 1e-10 { result == 0 }
+
+  millionths = (distance * 1e6).round().to_int() else panic("coordinates and units have ranges")
+  Amount.units(millionths.ceil_div(10_000))
+}
+
+fn round_to_nearest(change: F64) -> Amount {
+  claim if change.abs() <= 1e-10 { result == 0 }
+
+  Amount.units((change * 100.0).round().to_int() else panic("coordinates have a range"))
+}
