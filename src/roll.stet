@@ -1,0 +1,80 @@
+// The readings that a colorist takes from one roll.
+import ./spectrum { Reflectance }
+
+pub type Lane = left | middle | right
+
+// A distance from the start of the roll, to a millimeter.
+pub type Meters = Decimal(3) where it >= 0
+
+pub data Position { meters: Meters, lane: Lane }
+
+pub Position is Shown {
+  fn text(self) -> Text { "{@meters.text().without_trailing_zeros()} m {@lane.name}" }
+}
+
+pub data Reading { position: Position, reflectance: Reflectance }
+
+pub type RollError = no_readings | read_twice(Position) | not_read(Position)
+
+pub RollError is Shown {
+  fn text(self) -> Text {
+    match self {
+      :no_readings => "the roll has no readings"
+      :read_twice(position) => "there are two readings at {position}"
+      :not_read(position) => "there's no reading at {position}"
+    }
+  }
+}
+
+pub type Roll { pub readonly readings: List<Reading> }
+  claim is_complete(@readings)
+
+// A roll has readings, a position names just one of them, and wherever the roll was read, it was
+// read at both edges and the middle.
+spec fn is_complete(readings: [Reading]) -> Bool {
+  readings.size > 0 and has_distinct_positions(readings) and every reading in readings {
+    meters = reading.position.meters
+    is_read(readings, Position { meters, lane: :left })
+      and is_read(readings, Position { meters, lane: :middle })
+      and is_read(readings, Position { meters, lane: :right })
+  }
+}
+
+spec fn has_distinct_positions(readings: [Reading]) -> Bool {
+  every i in 0..readings.size {
+    every j in 0..i { readings[i].position != readings[j].position }
+  }
+}
+
+spec fn is_read(readings: [Reading], position: Position) -> Bool {
+  any reading in readings { reading.position == position }
+}
+
+// The readings may come in any order, which is kept.
+pub fn Roll.new(take readings: List<Reading>) -> Roll fails RollError {
+  claim succeeds == is_complete(old readings)
+  claim if succeeds { identical(result.readings, old readings) }
+
+  if readings.is_empty() { fail :no_readings }
+
+  var positions = Set<Position>()
+  for at, reading in readings {
+    invariant every position: Position {
+      positions.has(position) == is_read(readings[..at], position)
+    }
+
+    invariant has_distinct_positions(readings[..at])
+
+    if positions.has(reading.position) { fail :read_twice(reading.position) }
+    _ = positions.add(reading.position)
+  }
+
+  for reading in readings {
+    for lane in Lane.all {
+      beside = Position { ..reading.position, lane }
+      if not positions.has(beside) { fail :not_read(beside) }
+    }
+  }
+
+  Roll { readings }
+}
