@@ -1,7 +1,7 @@
 # Notes
 
 ## Open questions about the spec
-- **What earns "approve for separate rooms"?** The spec doesn't say. Here the buyer may give a second, wider pair of limits for each lamp. A roll that misses the first pair, but keeps within the second under every required lamp, is approved for separate rooms. Under a lamp with no second pair, any miss means a redye.
+- **What earns "approve for separate rooms"?** The spec doesn't say. Here the buyer may give a second, wider limit beside each limit for approval. A roll that misses a first limit, but keeps within the second ones under every required lamp, is approved for separate rooms. Where there's no second limit, any miss means a redye.
 - **What are the "color weights"?** They're taken to be the observer's x, y and z weights at each wavelength. The other reading, the weights of lightness and chroma in a difference, is supplied too, in the buyer's formula.
 - **Which readings are compared "across the roll"?** Every two, and not just those at the same distance along it, since any two parts of a roll can meet at a seam once it's cut.
 

@@ -1,0 +1,34 @@
+// What a buyer will accept.
+import ./difference { Amount, Formula }
+
+// The cases run from best to worst.
+pub table Verdict | words: Str {
+  approve         | "approve"
+  separate_rooms  | "approve for separate rooms"
+  redye           | "redye"
+}
+
+pub type Limit = Amount where it >= 0
+
+// The largest difference that still gets each verdict.
+pub data Tolerance { approve: Limit, separate_rooms: Limit? = none }
+  where approve <= (separate_rooms else approve),
+    "has a separate_rooms limit below its approve limit"
+
+pub fn Tolerance.verdict(self, total: Amount) -> Verdict {
+  if total <= @approve { return :approve }
+  if @separate_rooms is some(limit) and total <= limit { :separate_rooms } else { :redye }
+}
+
+// A lamp under which the buyer wants the roll judged. `across_roll` is between any two readings.
+pub data Requirement { lamp: Text, from_master: Tolerance, across_roll: Tolerance }
+
+// With no lamps, any roll would pass. A lamp that's named twice is probably a slip for another,
+// which would then go unchecked.
+pub data Buyer { formula: Formula, requirements: List<Requirement> }
+  where requirements.size > 0, "must require at least one lamp",
+    has_distinct_lamps(requirements), "names a lamp twice"
+
+fn has_distinct_lamps(requirements: [Requirement]) -> Bool {
+  requirements.all(one => requirements.count(other => other.lamp == one.lamp) == 1)
+}

@@ -1,0 +1,68 @@
+// The master sample, as it looks under each lamp that the buyer requires.
+import ./buyer { Buyer, Requirement }
+import ./color { Color, Lamp, LampError, Light, Weights }
+import ./difference { Formula, Scale }
+import ./spectrum { Reflectance }
+
+// Each case that holds a text holds the lamp's name.
+pub type StandardError = no_lamp(Text) | lamp_twice(Text) | master_wavelengths
+
+pub StandardError is Shown {
+  fn text(self) -> Text {
+    match self {
+      :no_lamp(name) => "the buyer requires lamp {name}, which has no table"
+      :lamp_twice(name) => "lamp {name} has more than one table"
+      :master_wavelengths => "the master and the lamps have different wavelengths"
+    }
+  }
+}
+
+// A viewing booth, which has one required lamp on and the master inside.
+pub type Booth {
+  pub readonly requirement: Requirement,
+  pub readonly light: Light,
+  pub readonly master: Color,
+  pub readonly scale: Scale,
+}
+  claim @light.lamp.name == @requirement.lamp
+
+// One Standard can judge any number of rolls.
+pub type Standard { pub readonly master: Reflectance, pub readonly booths: List<Booth> }
+  claim @booths.size > 0
+  claim every booth in @booths { @master.has_wavelengths_of(booth.light.lamp.power) }
+
+// Lamps that the buyer doesn't require are ignored.
+pub fn Standard.new(master: Reflectance, lamps: [Lamp], weights: Weights, buyer: Buyer) -> Standard
+    fails StandardError | LampError {
+  // Each of the buyer's requirements gets a booth, with the supplied lamp of that name.
+  claim if succeeds {
+    result.booths.size == buyer.requirements.size and every i, booth in result.booths {
+      booth.requirement == buyer.requirements[i]
+        and any lamp in lamps { identical(lamp, booth.light.lamp) }
+    }
+  }
+
+  // Each booth compares with this master, by this buyer's formula.
+  claim if succeeds {
+    identical(result.master, master) and every booth in result.booths {
+      identical(booth.master, booth.light.color_of(master))
+        and identical(booth.scale, Scale.new(buyer.formula, booth.master))
+    }
+  }
+
+  var booths = List<Booth>()
+  for requirement in buyer.requirements {
+    light = Light.new(find_lamp(lamps, requirement.lamp), weights)
+    if not master.has_wavelengths_of(light.lamp.power) { fail StandardError.master_wavelengths }
+
+    color = light.color_of(master)
+    booths.push(Booth { requirement, light, master: color, scale: Scale.new(buyer.formula, color) })
+  }
+
+  Standard { master, booths }
+}
+
+fn find_lamp(lamps: [Lamp], name: Str) -> Lamp fails StandardError {
+  if lamps.count(lamp => lamp.name == name) > 1 { fail :lamp_twice(name) }
+  lamps.first_where(lamp => lamp.name == name) else fail :no_lamp(name)
+}

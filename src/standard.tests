@@ -1,0 +1,50 @@
+import ./buyer { Tolerance }
+import ./samples { band_weights, bands, even_lamp }
+import ./spectrum { Spectrum }
+
+fn buyer_requiring(names: [Str]) -> Buyer {
+  any_miss = Tolerance { approve: 0 }
+  Buyer {
+    formula: :cielab,
+    requirements: names.map(lamp => Requirement {
+      lamp,
+      from_master: any_miss,
+      across_roll: any_miss,
+    }),
+  }
+}
+
+fn gray() -> Reflectance { bands(0.2, 0.2, 0.2) }
+
+test "booths follow the buyer's order, and other lamps are ignored" {
+  warm = Lamp { name: "warm", power: bands(1.0, 2.0, 3.0) }
+  broken = Lamp { name: "broken", power: bands(0.0, 0.0, 0.0) }
+  lamps = [even_lamp(), broken, warm]
+  standard = Standard.new(gray(), lamps, band_weights(), buyer_requiring(["warm", "even"]))
+  expect standard.booths.map(booth => booth.light.lamp) == [warm, even_lamp()]
+}
+
+test "a required lamp must have exactly one table" {
+  expect Standard.new(
+    gray(),
+    [even_lamp()],
+    band_weights(),
+    buyer_requiring(["even", "shop"]),
+  ) fails StandardError.no_lamp("shop")
+  expect Standard.new(
+    gray(),
+    [even_lamp(), even_lamp()],
+    band_weights(),
+    buyer_requiring(["even"]),
+  ) fails StandardError.lamp_twice("even")
+}
+
+test "a master at other wavelengths is refused" {
+  master = Spectrum { ..gray(), first: 400 }
+  expect Standard.new(
+    master,
+    [even_lamp()],
+    band_weights(),
+    buyer_requiring(["even"]),
+  ) fails StandardError.master_wavelengths
+}
