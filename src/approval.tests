@@ -1,0 +1,103 @@
+import ./buyer { Buyer, Requirement }
+import ./color { Lamp, Weights }
+import ./roll { Lane, Meters }
+import ./samples { bands }
+import ./spectrum { Reflectance, Spectrum }
+
+// Returns the reflectance of a gray with this L*.
+fn gray_level(lightness: F64) -> F64 { ((lightness + 16.0) / 116.0).powi(3) }
+
+// Here the observer is color-blind and each lamp lights one wavelength. So a sample is a gray under
+// both lamps, and its lightness under each can be chosen freely.
+fn sample(daylight: F64, shop: F64) -> Reflectance {
+  bands(gray_level(daylight), 0.5, gray_level(shop))
+}
+
+fn gray(lightness: F64) -> Reflectance { sample(lightness, lightness) }
+
+fn requirement(lamp: Str) -> Requirement {
+  Requirement {
+    lamp,
+    from_master: Tolerance { approve: 1, separate_rooms: 2 },
+    across_roll: Tolerance { approve: 1.2, separate_rooms: 1.5 },
+  }
+}
+
+// The master's lightness is 50 under both lamps.
+fn standard_for(requirements: [Requirement]) -> Standard {
+  lamps = [
+    Lamp { name: "daylight", power: bands(1.0, 0.0, 0.0) },
+    Lamp { name: "shop", power: bands(0.0, 0.0, 1.0) },
+  ]
+  flat = bands(1.0, 1.0, 1.0)
+  buyer = Buyer { formula: :cielab, requirements }
+  Standard.new(gray(50.0), lamps, Weights { x: flat, y: flat, z: flat }, buyer)
+}
+
+fn both_lamps() -> Standard { standard_for([requirement("daylight"), requirement("shop")]) }
+
+// Lays samples out left, middle and right, every 10 meters.
+fn roll_of(samples: [Reflectance]) -> Roll {
+  Roll.new(List.filled_by(samples.size, i => Reading {
+    position: Position { meters: Meters(i / 3 * 10), lane: Lane.all[i % 3] },
+    reflectance: samples[i],
+  }))
+}
+
+fn Comparison.summary(self) -> Text {
+  reference = if @reference is :reading(position) { "{position}" } else { "master" }
+  "{@lamp}: {@position} is {@difference.lightness} from {reference}"
+}
+
+fn Judgement.failure_summaries(self) -> List<Text> { @failures().map(failure => failure.summary()) }
+
+test "a roll that's identical to the master is approved with no difference" {
+  judgement = judge(both_lamps(), roll_of([gray(50.0), gray(50.0), gray(50.0)]))
+  expect judgement.verdict() == :approve
+  expect judgement.worst_failure() is none
+  expect judgement.comparisons.all(comparison => comparison.difference.total == 0)
+}
+
+test "the verdict changes just past each limit" {
+  (lightness, verdict) = each(
+    (51.0, Verdict.approve),
+    (51.001, Verdict.separate_rooms),
+    (48.0, Verdict.separate_rooms),
+    (47.999, Verdict.redye),
+  )
+  expect judge(both_lamps(), roll_of(List.filled(3, gray(lightness)))).verdict() == verdict
+}
+
+test "a match in daylight doesn't excuse a miss in the shop" {
+  roll = roll_of(List.filled(3, sample(50.0, 53.0)))
+  expect judge(standard_for([requirement("daylight")]), roll).verdict() == :approve
+
+  judgement = judge(both_lamps(), roll)
+  expect judgement.verdict() == :redye
+  expect judgement.failure_summaries() == [
+    "shop: 0 m left is 3.00 from master",
+    "shop: 0 m middle is 3.00 from master",
+    "shop: 0 m right is 3.00 from master",
+  ]
+}
+
+test "one bad reading is found wherever it is" {
+  bad = each(0..9)
+  roll = roll_of(List.filled_by(9, i => if i == bad { sample(48.9, 50.0) } else { gray(50.0) }))
+  expect judge(both_lamps(), roll).failure_summaries()
+    == ["daylight: {roll.readings[bad].position} is -1.10 from master"]
+}
+
+test "the worst failure is one that decided the verdict" {
+  strict = Requirement { ..requirement("shop"), from_master: Tolerance { approve: 0.1 } }
+  roll = roll_of([sample(51.9, 50.2), sample(51.9, 50.3), sample(51.9, 50.3)])
+  judgement = judge(standard_for([requirement("daylight"), strict]), roll)
+  expect judgement.worst_failure()?.summary() == "shop: 0 m middle is 0.30 from master"
+}
+
+test "a reading at other wavelengths is refused" {
+  roll = roll_of([gray(50.0), gray(50.0), Spectrum { ..gray(50.0), step: 10 }])
+  expect judge(both_lamps(), roll) fails OtherWavelengths {
+    position: Position { lane: :right, .. },
+  }
+}
