@@ -18,7 +18,8 @@ pub data Comparison {
 
 pub fn Comparison.verdict(self) -> Verdict { @tolerance.verdict(@difference.total) }
 
-// For each lamp in the buyer's order, this has every reading against the master.
+// For each lamp in the buyer's order, this has every reading against the master, and then every
+// reading against the one that's least like it.
 pub type Judgement { pub readonly comparisons: List<Comparison> }
 
 // The worst comparison decides. Nothing is averaged, so no error can make up for another.
@@ -62,6 +63,7 @@ pub fn judge(standard: Standard, roll: Roll) -> Judgement fails OtherWavelengths
   var comparisons = List<Comparison>()
   for booth in standard.booths {
     comparisons.append(compare_with_master(booth, roll.readings))
+    comparisons.append(compare_across(booth, roll.readings))
   }
 
   Judgement { comparisons }
@@ -74,5 +76,23 @@ fn compare_with_master(booth: Booth, readings: [Reading]) -> List<Comparison> {
     reference: :master,
     difference: booth.scale.difference(booth.master, booth.light.color_of(reading.reflectance)),
     tolerance: booth.requirement.from_master,
+  })
+}
+
+// Once a roll is cut, any two parts of it may meet at a seam, so every pair is measured. Only each
+// reading's worst pair is kept, since the others can't change the verdict. If all the readings are
+// alike, each is paired with the first.
+fn compare_across(booth: Booth, readings: [Reading]) -> List<Comparison> {
+  colors = readings.map(reading => booth.light.color_of(reading.reflectance))
+  List.filled_by(readings.size, i => {
+    farthest = colors.find_max_by(other => booth.scale.distance(other, colors[i]))
+      else panic("there's at least this reading")
+    Comparison {
+      lamp: booth.requirement.lamp,
+      position: readings[i].position,
+      reference: :reading(readings[farthest].position),
+      difference: booth.scale.difference(colors[farthest], colors[i]),
+      tolerance: booth.requirement.across_roll,
+    }
   })
 }

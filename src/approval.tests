@@ -88,6 +88,53 @@ test "one bad reading is found wherever it is" {
     == ["daylight: {roll.readings[bad].position} is -1.10 from master"]
 }
 
+test "opposite errors at the two edges add up" {
+  // Each edge is close enough to the master, and their average is perfect.
+  judgement = judge(both_lamps(), roll_of([sample(50.0, 50.9), gray(50.0), sample(50.0, 49.1)]))
+  expect judgement.verdict() == :redye
+  expect judgement.failure_summaries()
+    == ["shop: 0 m left is 1.80 from 0 m right", "shop: 0 m right is -1.80 from 0 m left"]
+}
+
+test "a slow drift is caught between the two ends" {
+  roll = roll_of([49.3, 50.0, 50.7].flat_map(lightness => List.filled(3, gray(lightness))))
+  judgement = judge(both_lamps(), roll)
+  expect judgement.verdict() == :separate_rooms
+  expect judgement.worst_failure()?.summary() == "daylight: 0 m left is -1.40 from 20 m left"
+}
+
+// A lightness in tenths, close enough to the master's that every verdict comes up.
+type Tenths = Int where 475 <= it <= 525
+type Shade = Int where -8 <= it <= 8
+data Spot { daylight: Shade, shop: Shade }
+
+// Counts the failures in whole tenths, straight from the limits in `requirement`.
+fn model(lightnesses_by_lamp: [List<Int>]) -> (Verdict, Int) {
+  var failures = 0, is_redye = false
+  for lightnesses in lightnesses_by_lamp {
+    for one in lightnesses {
+      if (one - 500).abs() > 10 { failures += 1 }
+      if lightnesses.any(other => (one - other).abs() > 12) { failures += 1 }
+      if (one - 500).abs() > 20 or lightnesses.any(other => (one - other).abs() > 15) {
+        is_redye = true
+      }
+    }
+  }
+
+  (if is_redye { :redye } else if failures > 0 { :separate_rooms } else { :approve }, failures)
+}
+
+test "matches a simple model" (base: Tenths, first: [Spot; 3], rest: List<[Spot; 3]>) {
+  var spots = copy first[..]
+  for across in rest { spots.extend(across) }
+  daylight = spots.map(spot => 500 + spot.daylight)
+  shop = spots.map(spot => base + spot.shop)
+
+  samples = List.filled_by(spots.size, i => sample(F64(daylight[i]) / 10.0, F64(shop[i]) / 10.0))
+  judgement = judge(both_lamps(), roll_of(samples))
+  expect (judgement.verdict(), judgement.failures().size) == model([daylight, shop])
+}
+
 test "the worst failure is one that decided the verdict" {
   strict = Requirement { ..requirement("shop"), from_master: Tolerance { approve: 0.1 } }
   roll = roll_of([sample(51.9, 50.2), sample(51.9, 50.3), sample(51.9, 50.3)])
