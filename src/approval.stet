@@ -1,6 +1,9 @@
 // Judges a roll against a standard.
+part approval_terms
+
 import ./buyer { Tolerance, Verdict }
-import ./difference { Difference }
+import ./color { Color }
+import ./difference { Amount, Difference }
 import ./roll { Position, Reading, Roll }
 import ./standard { Booth, Standard }
 
@@ -54,6 +57,48 @@ pub OtherWavelengths is Shown {
 }
 
 pub fn judge(standard: Standard, roll: Roll) -> Judgement fails OtherWavelengths {
+  spec booths = standard.booths
+  spec readings = roll.readings
+
+  claim succeeds
+    == every reading in readings { reading.reflectance.has_wavelengths_of(standard.master) }
+
+  // The verdict is the best one whose limits the whole roll meets under every required lamp.
+  claim if succeeds {
+    (result.verdict() == :approve) == every booth in booths {
+      is_within(
+        booth, readings, booth.requirement.from_master.approve,
+        booth.requirement.across_roll.approve,
+      )
+    }
+  }
+
+  claim if succeeds {
+    (result.verdict() != :redye) == every booth in booths {
+      is_within(
+        booth,
+        readings,
+        widest(booth.requirement.from_master),
+        widest(booth.requirement.across_roll),
+      )
+    }
+  }
+
+  // Each comparison has the lamp and the positions at which its difference was measured.
+  claim if succeeds {
+    every comparison in result.comparisons {
+      any booth in booths { was_measured(comparison, booth, readings) }
+    }
+  }
+
+  // No reading is left out under any lamp.
+  claim if succeeds {
+    every booth in booths {
+      covers_master(result.comparisons, booth, readings)
+        and covers_across(result.comparisons, booth, readings)
+    }
+  }
+
   for reading in roll.readings {
     if not reading.reflectance.has_wavelengths_of(standard.master) {
       fail OtherWavelengths { position: reading.position }
@@ -61,7 +106,14 @@ pub fn judge(standard: Standard, roll: Roll) -> Judgement fails OtherWavelengths
   }
 
   var comparisons = List<Comparison>()
-  for booth in standard.booths {
+  for at, booth in standard.booths {
+    invariant every comparison in comparisons {
+      any done in booths { was_measured(comparison, done, readings) }
+    }
+
+    invariant every done in booths[..at] { covers_master(comparisons, done, readings) }
+    invariant every done in booths[..at] { covers_across(comparisons, done, readings) }
+
     comparisons.append(compare_with_master(booth, roll.readings))
     comparisons.append(compare_across(booth, roll.readings))
   }
@@ -70,6 +122,9 @@ pub fn judge(standard: Standard, roll: Roll) -> Judgement fails OtherWavelengths
 }
 
 fn compare_with_master(booth: Booth, readings: [Reading]) -> List<Comparison> {
+  claim every comparison in result { was_measured(comparison, booth, readings) }
+  claim covers_master(result, booth, readings)
+
   readings.map(reading => Comparison {
     lamp: booth.requirement.lamp,
     position: reading.position,
@@ -83,6 +138,9 @@ fn compare_with_master(booth: Booth, readings: [Reading]) -> List<Comparison> {
 // reading's worst pair is kept, since the others can't change the verdict. If all the readings are
 // alike, each is paired with the first.
 fn compare_across(booth: Booth, readings: [Reading]) -> List<Comparison> {
+  claim every comparison in result { was_measured(comparison, booth, readings) }
+  claim covers_across(result, booth, readings)
+
   colors = readings.map(reading => booth.light.color_of(reading.reflectance))
   List.filled_by(readings.size, i => {
     farthest = colors.find_max_by(other => booth.scale.distance(other, colors[i]))

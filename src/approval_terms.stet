@@ -1,0 +1,82 @@
+// The terms in which `judge` states its claims. None of this runs.
+part of approval
+
+spec fn color_in(booth: Booth, reading: Reading) -> Color {
+  booth.light.color_of(reading.reflectance)
+}
+
+spec fn off_master(booth: Booth, reading: Reading) -> Amount {
+  booth.scale.distance(booth.master, color_in(booth, reading))
+}
+
+spec fn apart(booth: Booth, one: Reading, other: Reading) -> Amount {
+  booth.scale.distance(color_in(booth, other), color_in(booth, one))
+}
+
+spec fn widest(tolerance: Tolerance) -> Amount { tolerance.separate_rooms else tolerance.approve }
+
+spec fn is_within(
+  booth: Booth,
+  readings: [Reading],
+  from_master: Amount,
+  across_roll: Amount,
+) -> Bool {
+  every one in readings {
+    off_master(booth, one) <= from_master
+      and every other in readings { apart(booth, one, other) <= across_roll }
+  }
+}
+
+// Whether this compares `one` with the master under the booth's lamp.
+spec fn is_with_master(comparison: Comparison, booth: Booth, one: Reading) -> Bool {
+  comparison.lamp == booth.requirement.lamp
+    and comparison.position == one.position
+    and comparison.reference is :master
+    and comparison.tolerance == booth.requirement.from_master
+    and comparison.difference == booth.scale.difference(booth.master, color_in(booth, one))
+    and comparison.difference.total == off_master(booth, one)
+}
+
+// Whether this compares `one` with `other` under the booth's lamp.
+spec fn is_between(comparison: Comparison, booth: Booth, one: Reading, other: Reading) -> Bool {
+  comparison.lamp == booth.requirement.lamp
+    and comparison.position == one.position
+    and comparison.reference == :reading(other.position)
+    and comparison.tolerance == booth.requirement.across_roll
+    and comparison.difference
+      == booth.scale.difference(color_in(booth, other), color_in(booth, one))
+    and comparison.difference.total == apart(booth, one, other)
+}
+
+spec fn was_measured(comparison: Comparison, booth: Booth, readings: [Reading]) -> Bool {
+  any one in readings {
+    is_with_master(comparison, booth, one)
+      or any other in readings { is_between(comparison, booth, one, other) }
+  }
+}
+
+spec fn covers_master(comparisons: [Comparison], booth: Booth, readings: [Reading]) -> Bool {
+  every one in readings {
+    any comparison in comparisons { is_with_master(comparison, booth, one) }
+  }
+}
+
+// Whether this has the largest difference between `one` and any reading.
+spec fn is_worst_across(
+  comparison: Comparison,
+  booth: Booth,
+  one: Reading,
+  readings: [Reading],
+) -> Bool {
+  comparison.lamp == booth.requirement.lamp
+    and comparison.position == one.position
+    and comparison.reference is :reading(_)
+    and comparison.tolerance == booth.requirement.across_roll
+    and every other in readings { apart(booth, one, other) <= comparison.difference.total }
+}
+
+spec fn covers_across(comparisons: [Comparison], booth: Booth, readings: [Reading]) -> Bool {
+  every one in readings {
+    any comparison in comparisons { is_worst_across(comparison, booth, one, readings) }
+  }
+}
