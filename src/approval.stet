@@ -1,10 +1,11 @@
 // Judges a roll against a standard.
-part approval_terms
+part approval_terms, approval_laws
 
 import ./buyer { Tolerance, Verdict }
-import ./color { Color }
-import ./difference { Amount, Difference }
+import ./color { Color, Lamp, Light, Weights }
+import ./difference { Amount, Difference, Scale }
 import ./roll { Position, Reading, Roll }
+import ./spectrum { Reflectance }
 import ./standard { Booth, Standard }
 
 // What a reading was compared with.
@@ -37,12 +38,18 @@ pub fn Judgement.verdict(self) -> Verdict {
 
 // Returns the comparisons that keep the roll from a full approval.
 pub fn Judgement.failures(self) -> List<Comparison> {
+  claim result == @comparisons.filter(one => one.difference.total > one.tolerance.approve)
+  claim result.is_empty() == (@verdict() == :approve)
+
   @comparisons.filter(comparison => comparison.verdict() != :approve)
 }
 
 // Returns the failure that decided the verdict. Of several, it's the first that's furthest over its
 // limit for approval.
 pub fn Judgement.worst_failure(self) -> Comparison? {
+  claim (result is none) == (@verdict() == :approve)
+  claim if result is some(worst) { @comparisons.has(worst) and worst.verdict() == @verdict() }
+
   verdict = @verdict()
   deciding = @failures().filter(failure => failure.verdict() == verdict)
   deciding.min_by(failure => failure.tolerance.approve - failure.difference.total)

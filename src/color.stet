@@ -29,6 +29,7 @@ LampError is Shown {
 // A lamp as the observer sees it. Each list holds the share of a perfect white's X, Y or Z that
 // comes from each wavelength.
 pub type Light { pub readonly lamp: Lamp, x: List<F64>, y: List<F64>, z: List<F64> }
+  where x.size == y.size == z.size == lamp.power.values.size
 
 pub fn Light.new(lamp: Lamp, weights: Weights) -> Light fails LampError {
   claim if succeeds { identical(result.lamp, lamp) }

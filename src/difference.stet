@@ -75,6 +75,7 @@ fn chroma_of(color: Color) -> F64 { (color.red * color.red + color.yellow * colo
 
 // Returns how `sample` differs from `reference`.
 pub fn Scale.difference(self, reference: Color, sample: Color) -> Difference {
+  claim never panics
   claim result.total == @distance(reference, sample)
   claim if sample == reference {
     result == Difference { total: 0, lightness: 0, red: 0, yellow: 0 }
@@ -90,12 +91,14 @@ pub fn Scale.difference(self, reference: Color, sample: Color) -> Difference {
 
 // Returns just the total of the difference.
 pub fn Scale.distance(self, reference: Color, sample: Color) -> Amount {
+  claim never panics
   claim if sample == reference { result == 0 }
 
   round_up(@unrounded_distance(reference, sample))
 }
 
 fn Scale.unrounded_distance(self, reference: Color, sample: Color) -> F64 {
+  claim 0.0 <= result <= 1e8
   claim if sample == reference { result.abs() <= 1e-10 }
 
   red = sample.red - reference.red

@@ -30,6 +30,7 @@ pub type Booth {
 pub type Standard { pub readonly master: Reflectance, pub readonly booths: List<Booth> }
   claim @booths.size > 0
   claim every booth in @booths { @master.has_wavelengths_of(booth.light.lamp.power) }
+  claim every booth in @booths { identical(booth.master, booth.light.color_of(@master)) }
 
 // Lamps that the buyer doesn't require are ignored.
 pub fn Standard.new(master: Reflectance, lamps: [Lamp], weights: Weights, buyer: Buyer) -> Standard
@@ -45,8 +46,7 @@ pub fn Standard.new(master: Reflectance, lamps: [Lamp], weights: Weights, buyer:
   // Each booth compares with this master, by this buyer's formula.
   claim if succeeds {
     identical(result.master, master) and every booth in result.booths {
-      identical(booth.master, booth.light.color_of(master))
-        and identical(booth.scale, Scale.new(buyer.formula, booth.master))
+      identical(booth.scale, Scale.new(buyer.formula, booth.master))
     }
   }
 
