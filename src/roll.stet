@@ -4,7 +4,8 @@ import ./spectrum { Reflectance }
 pub type Lane = left | middle | right
 
 // A distance from the start of the roll, to a millimeter.
-pub type Meters = Decimal(3) where it >= 0
+pub type Meters = Length where it >= 0
+pub type Length = Decimal(3)
 
 pub data Position { meters: Meters, lane: Lane }
 

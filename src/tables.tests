@@ -1,0 +1,80 @@
+import ./samples { band_weights, bands }
+
+const roll_text = """
+  meters,lane,450,550,650
+  2.5,left,0.1,0.2,0.3
+  2.5,middle,0.2,0.3,0.4
+  2.5,right,0.3,0.4,1.5
+  """
+
+fn roll_problem(text: Str) -> Text {
+  _ = read_roll(text) catch e { return "{e}" }
+  "no problem"
+}
+
+test "each kind of table is read" {
+  expect read_lamps("lamp,450,550,650\nD65,1,2,3\n\"shop, warm\",4,5,6e1\n") == [
+    Lamp { name: "D65", power: bands(1.0, 2.0, 3.0) },
+    Lamp { name: "shop, warm", power: bands(4.0, 5.0, 60.0) },
+  ]
+  expect read_weights("weight,450,550,650\nz,1,0,0\nx,0,0,1\ny,0,1,0") == band_weights()
+  expect read_master("sample,450,550,650\nM-1,0.1,0.2,0.3") == bands(0.1, 0.2, 0.3)
+  expect read_roll(roll_text).readings[2] == Reading {
+    position: Position { meters: 2.5, lane: :right },
+    reflectance: bands(0.3, 0.4, 1.5),
+  }
+}
+
+test "a byte-order mark, CR LF, blank lines and spaces are accepted" {
+  expect read_master("\u{feff}sample, 450, 550, 650\r\n\r\nM-1, 0.1, 0.2, 0.3\r\n")
+    == bands(0.1, 0.2, 0.3)
+}
+
+test "a fault in a roll's table is described" {
+  (good, bad, problem) = each(
+    (
+      "meters,lane",
+      "lane,meters",
+      "line 1: expected the header meters,lane and then wavelengths, as in meters,lane,400,410",
+    ),
+    ("550", "550nm", "line 1: \"550nm\" isn't a wavelength in whole nanometers"),
+    ("650", "660", "line 1: wavelengths must rise in even steps, but 660 follows 550"),
+    (
+      "450,550,650",
+      "650,550,450",
+      "line 1: wavelengths must rise in even steps, but 550 follows 650",
+    ),
+    ("0.1", "0,1", "line 2: expected 5 cells, but found 6"),
+    (",1.5", "", "line 4: expected 5 cells, but found 4"),
+    ("1.5", "15", "line 4: a reflectance is above 2; write 18% as 0.18"),
+    ("2.5,left", "-1,left", "line 2: meters must be 0 or more, with up to three decimals"),
+    ("middle", "center", "line 3: lane must be left, middle or right"),
+    ("middle", "left", "there are two readings at 2.5 m left"),
+    ("2.5,right", "3,right", "there's no reading at 2.5 m right"),
+  )
+  expect roll_problem(roll_text.replace(good, bad)) == problem
+}
+
+test "a value that isn't a measurement is refused" {
+  expect roll_problem(roll_text.replace("1.5", each("", "-0.01", "NaN", "inf", "1e999", "15%")))
+    == "line 4: the value at 650 nm must be a number, 0 or more"
+}
+
+test "a table with the wrong rows is refused" {
+  expect roll_problem("") == "the file is empty"
+  expect roll_problem("meters,lane,450,550") == "the roll has no readings"
+  expect read_master(each("sample,1,2", "sample,1,2\na,0,0\nb,0,0")) fails TableError {
+    problem: "expected exactly one row",
+    ..,
+  }
+
+  expect read_weights(
+    "weight,1,2\nx,0,0\ny,0,0\n" + each("", "y,0,0", "z,0,0\nz,0,0")
+  ) fails TableError { problem: "expected one row each for x, y and z", .. }
+}
+
+test "a damaged table is read or refused, and never panics" (position: u8, byte: Ascii?) {
+  at = Int(position) % roll_text.size
+  rest = if byte is some(new) { "{Char(new)}{roll_text[at + 1..]}" } else { "" }
+  _ = roll_problem(roll_text[..at] + rest)
+}
