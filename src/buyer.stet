@@ -1,4 +1,5 @@
 // What a buyer will accept.
+import json { Json }
 import ./difference { Amount, Formula }
 
 // The cases run from best to worst.
@@ -28,6 +29,11 @@ pub data Requirement { lamp: Text, from_master: Tolerance, across_roll: Toleranc
 pub data Buyer { formula: Formula, requirements: List<Requirement> }
   where requirements.size > 0, "must require at least one lamp",
     has_distinct_lamps(requirements), "names a lamp twice"
+
+Buyer is Json
+
+// An unknown field is refused, since a misspelled limit would otherwise go unnoticed.
+pub fn read_buyer(text: Str) -> Buyer { json.decode_strict<Buyer>(text) }
 
 fn has_distinct_lamps(requirements: [Requirement]) -> Bool {
   requirements.all(one => requirements.count(other => other.lamp == one.lamp) == 1)

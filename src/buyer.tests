@@ -10,3 +10,56 @@ test "with no limit for separate rooms, any miss is a redye" {
   expect Tolerance { approve: 0 }.verdict(0) == :approve
   expect Tolerance { approve: 0 }.verdict(0.01) == :redye
 }
+
+const daylight =
+  `{"lamp":"D65","from_master":{"approve":0.8,"separate_rooms":1.5},"across_roll":{"approve":0.5}}`
+
+fn buyer_text(requirements: Str) -> Text {
+  `{"formula":{"cmc":{"lightness":2,"chroma":1}},"requirements":[` + requirements + "]}"
+}
+
+fn problem(text: Str) -> Text {
+  _ = read_buyer(text) catch e { return "{e}" }
+  "no problem"
+}
+
+test "a buyer is read from JSON" {
+  buyer = read_buyer(buyer_text(daylight))
+  expect buyer.formula is :cmc(weights) and weights.lightness == 2 and weights.chroma == 1
+  expect buyer.requirements == [
+    Requirement {
+      lamp: "D65",
+      from_master: Tolerance { approve: 0.8, separate_rooms: 1.5 },
+      across_roll: Tolerance { approve: 0.5 },
+    },
+  ]
+  expect read_buyer(`{"formula":"cielab","requirements":[` + daylight + "]}").formula == :cielab
+}
+
+test "a buyer must require some lamps, each once" {
+  expect problem(buyer_text("")) == "must require at least one lamp"
+  expect problem(buyer_text("{daylight},{daylight}")) == "names a lamp twice"
+}
+
+test "a fault in a buyer's terms is described" {
+  (good, bad, message) = each(
+    ("1.5", "0.7", "from_master\": has a separate_rooms limit below its approve limit"),
+    ("0.5", "-0.5", "across_roll.approve\": must be at least 0"),
+    ("0.5", "0.505", "across_roll.approve\": must have at most 2 digits after the point"),
+    (`"approve":0.5`, `"approve":0.5,"approve":9`, "across_roll.approve\": appears twice"),
+    (`,"across_roll":{"approve":0.5}`, "", "across_roll\": is needed"),
+  )
+  expect problem(buyer_text(daylight.replace(good, bad))) == "\"requirements[0].{message}"
+}
+
+test "a CMC weight can't be zero" {
+  expect problem(buyer_text(daylight).replace(`"chroma":1`, `"chroma":0`))
+    == `"formula.cmc.chroma": must be more than 0`
+}
+
+test "a misspelled limit isn't ignored" {
+  expect read_buyer(buyer_text(daylight.replace("separate", "seperate"))) fails json.Error {
+    path: "requirements[0].from_master.seperate_rooms",
+    ..,
+  }
+}
