@@ -1,0 +1,46 @@
+// A world for tests in which the observer is color-blind and each of two lamps lights one
+// wavelength. So every sample is a gray, and its lightness under each lamp can be chosen freely.
+import ./buyer { Buyer, Requirement, Tolerance }
+import ./color { Lamp, Weights }
+import ./roll { Lane, Meters, Position, Reading, Roll }
+import ./samples { bands }
+import ./spectrum { Reflectance }
+import ./standard { Standard }
+
+// Returns the reflectance of a gray with this L*.
+fn gray_level(lightness: F64) -> F64 { ((lightness + 16.0) / 116.0).powi(3) }
+
+pub fn sample(daylight: F64, shop: F64) -> Reflectance {
+  bands(gray_level(daylight), 0.5, gray_level(shop))
+}
+
+pub fn gray(lightness: F64) -> Reflectance { sample(lightness, lightness) }
+
+pub fn requirement(lamp: Str) -> Requirement {
+  Requirement {
+    lamp,
+    from_master: Tolerance { approve: 1, separate_rooms: 2 },
+    across_roll: Tolerance { approve: 1.2, separate_rooms: 1.5 },
+  }
+}
+
+// The master's lightness is 50 under both lamps.
+pub fn standard_for(requirements: [Requirement]) -> Standard {
+  lamps = [
+    Lamp { name: "daylight", power: bands(1.0, 0.0, 0.0) },
+    Lamp { name: "shop", power: bands(0.0, 0.0, 1.0) },
+  ]
+  flat = bands(1.0, 1.0, 1.0)
+  buyer = Buyer { formula: :cielab, requirements }
+  Standard.new(gray(50.0), lamps, Weights { x: flat, y: flat, z: flat }, buyer)
+}
+
+pub fn both_lamps() -> Standard { standard_for([requirement("daylight"), requirement("shop")]) }
+
+// Lays samples out left, middle and right, every 10 meters.
+pub fn roll_of(samples: [Reflectance]) -> Roll {
+  Roll.new(List.filled_by(samples.size, i => Reading {
+    position: Position { meters: Meters(i / 3 * 10), lane: Lane.all[i % 3] },
+    reflectance: samples[i],
+  }))
+}

@@ -1,0 +1,82 @@
+// Writes a judgement out for a colorist to read.
+import printf
+import unicode
+import ./approval { Comparison, Judgement }
+import ./buyer { Tolerance }
+
+pub fn write(judgement: Judgement) -> Text {
+  var report = "Verdict: {judgement.verdict().words}\n"
+  if judgement.worst_failure() is some(worst) {
+    lamp = printf.replace_control_chars(worst.lamp)
+    report.add(
+      "Worst: {worst.position} against {reference(worst)} under {lamp} is {direction(worst)}\n"
+    )
+  }
+
+  report.add("\nLargest differences\n{largest_differences(judgement.comparisons)}")
+
+  failures = judgement.failures()
+  if not failures.is_empty() { report.add("\nFailures\n{failure_table(failures)}") }
+  report
+}
+
+fn largest_differences(comparisons: [Comparison]) -> Text {
+  var rows: List<List<Text>> = [["lamp", "from master", "across roll"]]
+  for of_lamp in comparisons.chunks_by(comparison => comparison.lamp[..]) {
+    rows.push([
+      of_lamp[0].lamp,
+      largest(of_lamp.filter(comparison => comparison.reference is :master)),
+      largest(of_lamp.filter(comparison => comparison.reference is not :master)),
+    ])
+  }
+
+  unicode.format_table(rows, [:left, :right, :right])
+}
+
+fn largest(comparisons: [Comparison]) -> Text {
+  total = comparisons.map(comparison => comparison.difference.total).max()
+    else panic("each lamp has comparisons of both kinds")
+  total.text()
+}
+
+fn failure_table(failures: [Comparison]) -> Text {
+  var rows: List<List<Text>> = [
+    ["lamp", "position", "against", "difference", "limits", "verdict", "direction"],
+  ]
+  for failure in failures {
+    rows.push([
+      failure.lamp,
+      "{failure.position}",
+      reference(failure),
+      failure.difference.total.text(),
+      limits(failure.tolerance),
+      failure.verdict().name.replace("_", " "),
+      direction(failure),
+    ])
+  }
+
+  unicode.format_table(rows, [:left, :left, :left, :right])
+}
+
+fn reference(comparison: Comparison) -> Text {
+  match comparison.reference {
+    :master => "master"
+    :reading(position) => "{position}"
+  }
+}
+
+fn limits(tolerance: Tolerance) -> Text {
+  if tolerance.separate_rooms is some(wider) {
+    "{tolerance.approve}/{wider}"
+  } else {
+    "{tolerance.approve}"
+  }
+}
+
+fn direction(comparison: Comparison) -> Text {
+  shifts = comparison.difference.shifts()
+
+  // A limit near zero can fail a difference whose parts all round to nothing.
+  if shifts.is_empty() { return "off by under 0.01 each way" }
+  shifts.map(shift => "{shift.amount} {shift.direction.name}").join(", ")
+}

@@ -1,0 +1,43 @@
+import ./approval { judge }
+import ./buyer { Requirement }
+import ./grays { both_lamps, gray, requirement, roll_of, sample, standard_for }
+
+test "an approval shows how close the roll came under each lamp" {
+  roll = roll_of([sample(50.2, 50.5), gray(50.0), sample(50.1, 49.7)])
+  expect write(judge(both_lamps(), roll)) == """
+    Verdict: approve
+
+    Largest differences
+    lamp      from master  across roll
+    daylight         0.20         0.20
+    shop             0.50         0.80
+
+    """
+}
+
+test "each failure has its lamp, its position and its direction" {
+  roll = roll_of([sample(50.0, 51.1), gray(50.0), sample(50.0, 49.4)])
+  expect write(judge(both_lamps(), roll)) == """
+    Verdict: redye
+    Worst: 0 m left against 0 m right under shop is 1.70 lighter
+
+    Largest differences
+    lamp      from master  across roll
+    daylight         0.00         0.00
+    shop             1.10         1.70
+
+    Failures
+    lamp  position   against    difference  limits     verdict         direction
+    shop  0 m left   master           1.10  1.00/2.00  separate rooms  1.10 lighter
+    shop  0 m left   0 m right        1.70  1.20/1.50  redye           1.70 lighter
+    shop  0 m right  0 m left         1.70  1.20/1.50  redye           1.70 darker
+
+    """
+}
+
+test "a failure that's too small to have a direction says so" {
+  exact = Requirement { ..requirement("shop"), from_master: Tolerance { approve: 0 } }
+  report = write(judge(standard_for([exact]), roll_of([gray(50.001), gray(50.0), gray(50.0)])))
+  expect report.lines().last()
+    == "shop  0 m left  master         0.01  0.00    redye    off by under 0.01 each way"
+}
