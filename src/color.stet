@@ -17,7 +17,7 @@ pub data Color { lightness: Coordinate, red: Coordinate, yellow: Coordinate }
 // Each case holds the lamp's name.
 pub type LampError = other_wavelengths(Text) | no_white(Text)
 
-LampError is Shown {
+pub LampError is Shown {
   fn text(self) -> Text {
     match self {
       :other_wavelengths(lamp) => "lamp {lamp} and the color weights have different wavelengths"
