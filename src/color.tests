@@ -60,3 +60,13 @@ test "a lamp that shows no white is refused" {
     Weights { x: huge, y: huge, z: huge },
   ) fails :no_white("huge")
 }
+
+test "any lamp that's accepted shows a perfect white as white" (
+  power: [Level; 3],
+  weight: [Level; 3],
+) {
+  curve = bands(weight[0], weight[1], weight[2])
+  lamp = Lamp { name: "any", power: bands(power[0], power[1], power[2]) }
+  light = Light.new(lamp, Weights { x: curve, y: curve, z: curve }) catch :no_white(_) { return }
+  expect light.color_of(bands(1.0, 1.0, 1.0)).is_near(100.0, 0.0, 0.0)
+}
