@@ -12,3 +12,15 @@
 4. Identical readings always have zero difference.
 5. A roll that keeps within the buyer's limits is never sent for redyeing.
 6. Missing or mismatched data gets no verdict: not a missing lamp, an unread edge or a table at other wavelengths.
+
+## Other rules
+- A difference is rounded up to a hundredth, after anything under half a millionth is dropped as arithmetic noise. One that equals its limit passes. Limits have at most two decimals.
+- Across the roll, a failing reading is listed once for each lamp, against the reading that's least like it. So one odd reading makes all that it's too far from fail against it.
+- CMC's weights for lightness, chroma and hue always come from the master, even between two readings, so their order doesn't matter.
+- The "Worst" line is the failure that's furthest over its approve limit, among those that decided the verdict. A tie goes to the first listed.
+- Failures are listed by the buyer's order of lamps, with those against the master first, and then in the order of the roll's file.
+- A reflectance must be from 0 to 2. That leaves room for fluorescent dyes, and refuses readings in percent. No table may have a negative value.
+- Nothing is interpolated, and no range of wavelengths is demanded: the supplied tables say what counts as visible.
+- A buyer must require at least one lamp, and may name each only once. Names must match exactly. An unknown field in the buyer's file is refused.
+- A required lamp must have exactly one table, and must give a white some X, Y and Z. Other lamps in the file only have to be well formed.
+- A distance along the roll is in meters, 0 or more, with at most three decimals. One distance is enough.
