@@ -129,3 +129,12 @@ fn round_to_nearest(change: F64) -> Amount {
 
   Amount.units((change * 100.0).round().to_int() else panic("coordinates have a range"))
 }
+
+// A buyer's weight forgives only its own kind of error, and neither forgives an error in hue.
+pub proof fn each_weight_has_its_own_unit(one: CmcWeights, other: CmcWeights, master: Color) {
+  claim if Scale.new(:cmc(one), master) returns a and Scale.new(:cmc(other), master) returns b {
+    a.hue == b.hue
+      and (one.lightness != other.lightness or a.lightness == b.lightness)
+      and (one.chroma != other.chroma or a.chroma == b.chroma)
+  }
+}

@@ -38,6 +38,14 @@ test "each CMC weight forgives its own kind of error" {
   expect (cmc(2, 4, gray, lab(50.0, 0.638, 0.0)) - 0.25).abs() < 1e-9
 }
 
+test "neither CMC weight forgives an error in hue" {
+  // These have the same lightness and chroma, and are 10 * sqrt(2) apart in hue. For the first, SC
+  // is 0.638 / 1.131 + 0.638, F is sqrt(100 / 119) and T is 0.36 + 0.4 * cos(35°), so SH is
+  // 0.857916.
+  total = cmc(each(0.5, 1, 2), each(0.5, 1, 3), lab(50.0, 10.0, 0.0), lab(50.0, 0.0, 10.0))
+  expect (total - 14.142136 / 0.857916).abs() < 1e-4
+}
+
 test "a total is rounded up, but not for floating-point noise" {
   expect cielab(lab(50.0, 0.0, 0.0), lab(51.004, 0.0, 0.0)).total == 1.01
   expect cielab(lab(50.0, 0.0, 0.0), lab(50.0001, 0.0, 0.0)).total == 0.01
