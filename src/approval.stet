@@ -49,6 +49,11 @@ pub fn Judgement.failures(self) -> List<Comparison> {
 pub fn Judgement.worst_failure(self) -> Comparison? {
   claim (result is none) == (@verdict() == :approve)
   claim if result is some(worst) { @comparisons.has(worst) and worst.verdict() == @verdict() }
+  claim if result is some(worst) {
+    any at in 0..@comparisons.size {
+      @comparisons[at] == worst and is_first_furthest_over(@comparisons, at)
+    }
+  }
 
   verdict = @verdict()
   deciding = @failures().filter(failure => failure.verdict() == verdict)

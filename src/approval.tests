@@ -100,6 +100,15 @@ test "the worst failure is one that decided the verdict" {
   expect judgement.worst_failure()?.summary() == "shop: 0 m middle is 0.30 from master"
 }
 
+test "the worst failure is the one that's furthest over its approve limit" {
+  // Daylight has the larger difference, and is further over its widest limit.
+  lax = Requirement { ..requirement("daylight"), from_master: Tolerance { approve: 3 } }
+  requirements = each([lax, requirement("shop")], [requirement("shop"), lax])
+  judgement = judge(standard_for(requirements), roll_of(List.filled(3, sample(53.5, 52.1))))
+  expect judgement.failures().all(failure => failure.verdict() == :redye)
+  expect judgement.worst_failure()?.summary() == "shop: 0 m left is 2.10 from master"
+}
+
 test "a reading at other wavelengths is refused" {
   roll = roll_of([gray(50.0), gray(50.0), Spectrum { ..gray(50.0), step: 10 }])
   expect judge(both_lamps(), roll) fails OtherWavelengths {

@@ -1,4 +1,4 @@
-// The terms in which `judge` states its claims. None of this runs.
+// The terms in which this module states its claims. None of this runs.
 part of approval
 
 spec fn color_in(booth: Booth, reading: Reading) -> Color {
@@ -78,5 +78,20 @@ spec fn is_worst_across(
 spec fn covers_across(comparisons: [Comparison], booth: Booth, readings: [Reading]) -> Bool {
   every one in readings {
     any comparison in comparisons { is_worst_across(comparison, booth, one, readings) }
+  }
+}
+
+// How far this is over its limit for approval, in hundredths.
+spec fn excess(comparison: Comparison) -> Int {
+  comparison.difference.total.units - comparison.tolerance.approve.units
+}
+
+// Whether, of those that share its verdict, the one at `at` is the first that's furthest over.
+spec fn is_first_furthest_over(comparisons: [Comparison], at: Int) -> Bool {
+  0 <= at < comparisons.size and every i, other in comparisons {
+    if other.verdict() == comparisons[at].verdict() {
+      excess(other) <= excess(comparisons[at])
+        and (i >= at or excess(other) < excess(comparisons[at]))
+    }
   }
 }
