@@ -15,7 +15,7 @@
 
 ## Other rules
 - A difference is rounded up to a hundredth, after anything under half a millionth is dropped as arithmetic noise. One that equals its limit passes. Limits have at most two decimals.
-- Across the roll, a failing reading is listed once for each lamp, against the reading that's least like it. So one odd reading makes all that it's too far from fail against it.
+- Across the roll, a failing reading is listed once for each lamp, against the reading that's least like it. If several have the same rounded difference from it, that's the first in the roll's file. One odd reading makes all that it's too far from fail against it.
 - CMC's weights for lightness, chroma and hue always come from the master, even between two readings, so their order doesn't matter.
 - The "Worst" line is the failure that's furthest over its approve limit, among those that decided the verdict. A tie goes to the first listed.
 - Failures are listed by the buyer's order of lamps, with those against the master first, and then in the order of the roll's file.

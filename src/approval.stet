@@ -28,6 +28,11 @@ pub type Judgement { pub readonly comparisons: List<Comparison> }
 
 // The worst comparison decides. Nothing is averaged, so no error can make up for another.
 pub fn Judgement.verdict(self) -> Verdict {
+  claim (result == :approve)
+    == every one in @comparisons { one.difference.total <= one.tolerance.approve }
+  claim (result != :redye)
+    == every one in @comparisons { one.difference.total <= widest(one.tolerance) }
+
   if @comparisons.any(comparison => comparison.verdict() == :redye) { return :redye }
   if @comparisons.all(comparison => comparison.verdict() == :approve) {
     :approve
@@ -111,6 +116,9 @@ pub fn judge(standard: Standard, roll: Roll) -> Judgement fails OtherWavelengths
     }
   }
 
+  // The comparisons come in the order of the buyer's lamps, and then of the roll's readings.
+  claim if succeeds { is_in_order(result.comparisons, booths, readings) }
+
   for reading in roll.readings {
     if not reading.reflectance.has_wavelengths_of(standard.master) {
       fail OtherWavelengths { position: reading.position }
@@ -125,9 +133,21 @@ pub fn judge(standard: Standard, roll: Roll) -> Judgement fails OtherWavelengths
 
     invariant every done in booths[..at] { covers_master(comparisons, done, readings) }
     invariant every done in booths[..at] { covers_across(comparisons, done, readings) }
+    invariant is_in_order(comparisons, booths[..at], readings)
 
     comparisons.append(compare_with_master(booth, roll.readings))
     comparisons.append(compare_across(booth, roll.readings))
+  }
+
+  // Each reading's worst pair stands for all of its pairs.
+  prove if every one in comparisons { one.difference.total <= widest(one.tolerance) } {
+    every booth in booths {
+      every one in readings {
+        every other in readings {
+          apart(booth, one, other) <= widest(booth.requirement.across_roll)
+        }
+      }
+    }
   }
 
   Judgement { comparisons }
@@ -136,6 +156,7 @@ pub fn judge(standard: Standard, roll: Roll) -> Judgement fails OtherWavelengths
 fn compare_with_master(booth: Booth, readings: [Reading]) -> List<Comparison> {
   claim every comparison in result { was_measured(comparison, booth, readings) }
   claim covers_master(result, booth, readings)
+  claim lists_master(result, booth, readings)
 
   readings.map(reading => Comparison {
     lamp: booth.requirement.lamp,
@@ -147,11 +168,12 @@ fn compare_with_master(booth: Booth, readings: [Reading]) -> List<Comparison> {
 }
 
 // Once a roll is cut, any two parts of it may meet at a seam, so every pair is measured. Only each
-// reading's worst pair is kept, since the others can't change the verdict. If all the readings are
-// alike, each is paired with the first.
+// reading's worst pair is kept, since the others can't change the verdict. A tie goes to the
+// reading that comes first, so if all the readings are alike, each is paired with the first.
 fn compare_across(booth: Booth, readings: [Reading]) -> List<Comparison> {
   claim every comparison in result { was_measured(comparison, booth, readings) }
   claim covers_across(result, booth, readings)
+  claim lists_across(result, booth, readings)
 
   colors = readings.map(reading => booth.light.color_of(reading.reflectance))
   List.filled_by(readings.size, i => {

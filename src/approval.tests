@@ -61,6 +61,27 @@ test "a slow drift is caught between the two ends" {
   expect judgement.worst_failure()?.summary() == "daylight: 0 m left is -1.40 from 20 m left"
 }
 
+test "of the readings that are least like one, the first in the roll is named" {
+  // The middle is 1.30 from each edge once that's rounded up, whichever edge is truly further.
+  (left, right) = each((51.3, 48.7), (48.7, 51.3), (51.295, 48.7), (48.705, 51.3))
+  readings = roll_of([gray(left), gray(50.0), gray(right)]).readings
+  roll = Roll.new(each(readings, readings.reversed()))
+  failures = judge(both_lamps(), roll).failures().filter(one => one.position.lane == :middle)
+  expect failures.map(one => one.reference) == List.filled(2, :reading(roll.readings[0].position))
+}
+
+test "failures follow the buyer's lamps, then the master before the roll, then the readings" {
+  roll = Roll.new(roll_of([gray(51.1), gray(51.05), gray(49.8)]).readings.reversed())
+  judgement = judge(standard_for([requirement("shop"), requirement("daylight")]), roll)
+  expect judgement.failure_summaries() == ["shop", "daylight"].flat_map(lamp => [
+    "{lamp}: 0 m middle is 1.05 from master",
+    "{lamp}: 0 m left is 1.10 from master",
+    "{lamp}: 0 m right is -1.30 from 0 m left",
+    "{lamp}: 0 m middle is 1.25 from 0 m right",
+    "{lamp}: 0 m left is 1.30 from 0 m right",
+  ])
+}
+
 // A lightness in tenths, close enough to the master's that every verdict comes up.
 type Tenths = Int where 475 <= it <= 525
 type Shade = Int where -8 <= it <= 8

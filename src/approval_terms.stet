@@ -81,6 +81,37 @@ spec fn covers_across(comparisons: [Comparison], booth: Booth, readings: [Readin
   }
 }
 
+// Whether these are each reading in turn against the master.
+spec fn lists_master(comparisons: [Comparison], booth: Booth, readings: [Reading]) -> Bool {
+  opaque
+  comparisons.size == readings.size
+    and every i, one in readings { is_with_master(comparisons[i], booth, one) }
+}
+
+// Whether these are each reading in turn against the first of those that are least like it.
+spec fn lists_across(comparisons: [Comparison], booth: Booth, readings: [Reading]) -> Bool {
+  opaque
+  comparisons.size == readings.size and every i, one in readings {
+    any at in 0..readings.size {
+      is_between(comparisons[i], booth, one, readings[at]) and every j, other in readings {
+        apart(booth, one, other) <= apart(booth, one, readings[at])
+          and (j >= at or apart(booth, one, other) < apart(booth, one, readings[at]))
+      }
+    }
+  }
+}
+
+// Whether these are just those two lists for each booth in turn.
+spec fn is_in_order(comparisons: [Comparison], booths: [Booth], readings: [Reading]) -> Bool {
+  opaque
+  size = readings.size
+  comparisons.size == 2 * size * booths.size and every i, booth in booths {
+    start = 2 * size * i
+    lists_master(comparisons[start..start + size], booth, readings)
+      and lists_across(comparisons[start + size..start + 2 * size], booth, readings)
+  }
+}
+
 // How far this is over its limit for approval, in hundredths.
 spec fn excess(comparison: Comparison) -> Int {
   comparison.difference.total.units - comparison.tolerance.approve.units
