@@ -19,8 +19,30 @@ pub type Direction = lighter | darker | redder | greener | yellower | bluer
 // One part of a difference, such as 0.40 redder.
 pub data Shift { direction: Direction, amount: Amount }
 
+// How many hundredths the color is off in this direction. It's negative if that's the wrong way.
+spec fn Difference.toward(self, direction: Direction) -> Int {
+  match direction {
+    :lighter => @lightness.units
+    :darker => -@lightness.units
+    :redder => @red.units
+    :greener => -@red.units
+    :yellower => @yellow.units
+    :bluer => -@yellow.units
+  }
+}
+
 // Returns the ways in which the color is off, largest first.
 pub fn Difference.shifts(self) -> List<Shift> {
+  claim every part in result {
+    part.amount > 0 and part.amount.units == @toward(part.direction)
+  }
+
+  claim every direction: Direction {
+    result.count(part => part.direction == direction) == if @toward(direction) > 0 { 1 } else { 0 }
+  }
+
+  claim every i in 1..result.size { result[i - 1].amount >= result[i].amount }
+
   shifts = [
     shift(@lightness, :lighter, :darker),
     shift(@red, :redder, :greener),
@@ -81,6 +103,11 @@ pub fn Scale.difference(self, reference: Color, sample: Color) -> Difference {
     result == Difference { total: 0, lightness: 0, red: 0, yellow: 0 }
   }
 
+  // Each part is the sample's coordinate less the reference's, so it can't point the wrong way.
+  claim is_rounded(result.lightness, sample.lightness - reference.lightness)
+  claim is_rounded(result.red, sample.red - reference.red)
+  claim is_rounded(result.yellow, sample.yellow - reference.yellow)
+
   Difference {
     total: @distance(reference, sample),
     lightness: round_to_nearest(sample.lightness - reference.lightness),
@@ -88,6 +115,9 @@ pub fn Scale.difference(self, reference: Color, sample: Color) -> Difference {
     yellow: round_to_nearest(sample.yellow - reference.yellow),
   }
 }
+
+// Whether `amount` is `change` to the nearest hundredth.
+spec fn is_rounded(amount: Amount, change: F64) -> Bool { (F64(amount) - change).abs() <= 0.005001 }
 
 // Returns just the total of the difference.
 pub fn Scale.distance(self, reference: Color, sample: Color) -> Amount {
@@ -126,6 +156,7 @@ fn round_up(distance: F64) -> Amount {
 
 fn round_to_nearest(change: F64) -> Amount {
   claim if change.abs() <= 1e-10 { result == 0 }
+  claim if change.abs() <= 1e4 { is_rounded(result, change) }
 
   Amount.units((change * 100.0).round().to_int() else panic("coordinates have a range"))
 }
