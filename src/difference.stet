@@ -1,4 +1,6 @@
 // Measures how far one color is from another, and in which direction.
+part difference_lemmas
+
 import ./color { Color }
 
 // A difference in color, to a hundredth.
@@ -62,9 +64,24 @@ fn shift(change: Amount, up: Direction, down: Direction) -> Shift {
 pub type Scale { lightness: Unit, chroma: Unit, hue: Unit }
 
 // This holds the unit for any CmcWeight.
-type Unit = F64 where 0.001 <= it <= 1e18
+pub type Unit = F64 where 0.001 <= it <= 1e18
+
+pub spec fn Scale.widest_unit(self) -> Unit { max(@lightness, max(@chroma, @hue)) }
+pub spec fn Scale.narrowest_unit(self) -> Unit { min(@lightness, min(@chroma, @hue)) }
+
+// The plain distance ΔE*ab.
+pub spec fn straight_distance(one: Color, other: Color) -> F64 {
+  lightness = other.lightness - one.lightness
+  red = other.red - one.red
+  yellow = other.yellow - one.yellow
+  (lightness * lightness + red * red + yellow * yellow).sqrt()
+}
 
 pub fn Scale.new(formula: Formula, master: Color) -> Scale {
+  claim if formula is :cielab {
+    result.widest_unit() == 1.0 and result.narrowest_unit() == 1.0
+  }
+
   match formula {
     :cielab => Scale { lightness: 1.0, chroma: 1.0, hue: 1.0 }
     :cmc(weights) => cmc_scale(weights, master)
@@ -73,6 +90,12 @@ pub fn Scale.new(formula: Formula, master: Color) -> Scale {
 
 // The constants are those of ISO 105-J03.
 fn cmc_scale(weights: CmcWeights, master: Color) -> Scale {
+  // No unit is so wide that it hides an error, or so narrow that it makes one up. The last bound is
+  // only tested, since the prover can't follow a cosine.
+  claim 0.51 * F64(weights.lightness) <= result.lightness <= 2.33 * F64(weights.lightness)
+  claim 0.63 * F64(weights.chroma) <= result.chroma <= 5.51 * F64(weights.chroma)
+  tested claim 0.22 <= result.hue <= 5.51
+
   lightness = master.lightness
   chroma = chroma_of(master)
   hue = master.yellow.atan2(master.red).to_degrees().floor_mod(360.0)
@@ -124,13 +147,31 @@ pub fn Scale.distance(self, reference: Color, sample: Color) -> Amount {
   claim never panics
   claim if sample == reference { result == 0 }
 
-  round_up(@unrounded_distance(reference, sample))
+  // It's at least the plain distance in the widest unit, and at most that in the narrowest, apart
+  // from rounding. So for CIELAB, it's the plain distance rounded up.
+  claim straight_distance(reference, sample) <= (F64(result) + 1e-5) * @widest_unit() * 1.000001
+  claim (F64(result) - 0.01001) * @narrowest_unit()
+    <= straight_distance(reference, sample) * 1.000001 + 0.001
+
+  unrounded = @unrounded_distance(reference, sample)
+  total = round_up(unrounded)
+  proof rounding_keeps_the_bounds(
+    straight_distance(reference, sample),
+    unrounded,
+    F64(total),
+    @narrowest_unit(),
+    @widest_unit(),
+  )
+  total
 }
 
 fn Scale.unrounded_distance(self, reference: Color, sample: Color) -> F64 {
   claim 0.0 <= result <= 1e8
   claim if sample == reference { result.abs() <= 1e-10 }
+  claim straight_distance(reference, sample) <= result * @widest_unit() * 1.00000001 + 1e-9
+  claim result * @narrowest_unit() <= straight_distance(reference, sample) * 1.00000001 + 5e-4
 
+  lightness = sample.lightness - reference.lightness
   red = sample.red - reference.red
   yellow = sample.yellow - reference.yellow
   chroma = chroma_of(sample) - chroma_of(reference)
@@ -139,7 +180,10 @@ fn Scale.unrounded_distance(self, reference: Color, sample: Color) -> F64 {
   // leave this just below zero.
   hue_squared = max(red * red + yellow * yellow - chroma * chroma, 0.0)
 
-  lightness_units = (sample.lightness - reference.lightness) / @lightness
+  proof chroma_is_part_of_the_change(reference, sample)
+  proof units_add_up(self, lightness, red, yellow, chroma, @narrowest_unit(), @widest_unit())
+
+  lightness_units = lightness / @lightness
   chroma_units = chroma / @chroma
   hue_units_squared = hue_squared / (@hue * @hue)
   (lightness_units * lightness_units + chroma_units * chroma_units + hue_units_squared).sqrt()
@@ -149,6 +193,7 @@ fn Scale.unrounded_distance(self, reference: Color, sample: Color) -> F64 {
 // that floating-point noise can't push an exact 1.00 over it.
 fn round_up(distance: F64) -> Amount {
   claim if distance.abs() <= 1e-10 { result == 0 }
+  claim if 0.0 <= distance <= 1e8 { distance - 1e-6 <= F64(result) <= distance + 0.01 }
 
   millionths = (distance * 1e6).round().to_int() else panic("coordinates and units have ranges")
   Amount.units(millionths.ceil_div(10_000))
