@@ -1,9 +1,9 @@
 // Judges a roll against a standard.
-part approval_terms, approval_laws
+part approval_terms, approval_laws, approval_lemmas
 
 import ./buyer { Tolerance, Verdict }
-import ./color { Color, Lamp, Light, Weights }
-import ./difference { Amount, Difference, Scale }
+import ./color { Color, Coordinate, Lamp, Light, Weights }
+import ./difference { Amount, Difference, Scale, Unit, straight_distance }
 import ./roll { Position, Reading, Roll }
 import ./spectrum { Reflectance }
 import ./standard { Booth, Standard }

@@ -1,5 +1,6 @@
-import ./buyer { Requirement }
+import ./buyer { Buyer, Requirement }
 import ./grays { both_lamps, gray, requirement, roll_of, sample, standard_for }
+import ./samples { band_weights, bands, even_lamp }
 import ./spectrum { Spectrum }
 
 fn Comparison.summary(self) -> Text {
@@ -52,6 +53,25 @@ test "opposite errors at the two edges add up" {
   expect judgement.verdict() == :redye
   expect judgement.failure_summaries()
     == ["shop: 0 m left is 1.80 from 0 m right", "shop: 0 m right is -1.80 from 0 m left"]
+}
+
+test "opposite tints at the two edges add up" {
+  // The cube roots are 0.5 for the master, and 0.5018 and 0.4982, or 0.5045 and 0.4955, for the
+  // edges.
+  (left, right, words) = each(
+    (bands(0.125, 0.125, 0.1263548), bands(0.125, 0.125, 0.1236549), ["redder", "greener"]),
+    (bands(0.1284054, 0.125, 0.125), bands(0.1216553, 0.125, 0.125), ["bluer", "yellower"]),
+  )
+
+  master = bands(0.125, 0.125, 0.125)
+  buyer = Buyer { formula: :cielab, requirements: [requirement("even")] }
+  standard = Standard.new(master, [even_lamp()], band_weights(), buyer)
+  judgement = judge(standard, roll_of([left, master, right]))
+  expect judgement.verdict() == :redye
+
+  shifts = judgement.failures().flat_map(failure => failure.difference.shifts())
+  expect shifts.map(shift => "{shift.amount} {shift.direction.name}")
+    == words.map(word => "1.80 {word}")
 }
 
 test "a slow drift is caught between the two ends" {

@@ -15,6 +15,59 @@ pub proof fn errors_never_cancel(standard: Standard, portion: Roll, whole: Roll)
   }
 }
 
+// If one reading is lighter than the master and another is darker, the roll is kept only if the sum
+// of the two errors is within the limit across the roll, in the formula's widest unit. The same
+// goes for red and green, and for yellow and blue.
+pub proof fn opposite_errors_add_up(standard: Standard, roll: Roll, lamp: Size, i: Size, j: Size) {
+  require lamp < standard.booths.size, i < roll.readings.size, j < roll.readings.size
+
+  spec booth = standard.booths[lamp]
+
+  claim if judge(standard, roll) returns judgement
+      and judgement.verdict() != :redye
+      and booth.light.color_of(roll.readings[i].reflectance) returns one
+      and booth.light.color_of(roll.readings[j].reflectance) returns other
+      and booth.scale.distance(other, one) returns _ {
+    limit = limit_for(judgement.verdict(), booth.requirement.across_roll)
+    opposite_errors(booth.master, one, other)
+      <= (F64(limit.units) / 100.0 + 1e-4) * booth.scale.widest_unit() * 1.00001
+  }
+
+  if judge(standard, roll) returns judgement
+      and judgement.verdict() != :redye
+      and booth.light.color_of(roll.readings[i].reflectance) returns one
+      and booth.light.color_of(roll.readings[j].reflectance) returns other
+      and booth.scale.distance(other, one) returns _ {
+    limit = limit_for(judgement.verdict(), booth.requirement.across_roll)
+    total = apart(booth, roll.readings[i], roll.readings[j])
+    prove total <= limit
+    the_plain_distance_bounds_opposite_errors(booth.master, one, other)
+    a_limit_bounds_the_plain_distance(
+      opposite_errors(booth.master, one, other),
+      straight_distance(other, one),
+      total,
+      limit,
+      booth.scale.widest_unit(),
+    )
+  }
+}
+
+spec fn limit_for(verdict: Verdict, tolerance: Tolerance) -> Amount {
+  if verdict == :approve { tolerance.approve } else { widest(tolerance) }
+}
+
+// The largest sum of two errors that go opposite ways from the master, in L*, a* or b*.
+spec fn opposite_errors(master: Color, one: Color, other: Color) -> F64 {
+  lightness = opposite_sum(one.lightness - master.lightness, other.lightness - master.lightness)
+  red = opposite_sum(one.red - master.red, other.red - master.red)
+  yellow = opposite_sum(one.yellow - master.yellow, other.yellow - master.yellow)
+  max(lightness, max(red, yellow))
+}
+
+spec fn opposite_sum(one: F64, other: F64) -> F64 {
+  if (one > 0.0) != (other > 0.0) { one.abs() + other.abs() } else { 0.0 }
+}
+
 pub proof fn identical_readings_never_differ(
   lamp: Lamp,
   weights: Weights,

@@ -145,6 +145,7 @@ spec fn is_rounded(amount: Amount, change: F64) -> Bool { (F64(amount) - change)
 // Returns just the total of the difference.
 pub fn Scale.distance(self, reference: Color, sample: Color) -> Amount {
   claim never panics
+  claim 0 <= result <= 1_000_000_000
   claim if sample == reference { result == 0 }
 
   // It's at least the plain distance in the widest unit, and at most that in the narrowest, apart

@@ -1,0 +1,49 @@
+// Steps in the proof that opposite errors add up. None of this runs.
+part of approval
+
+proof fn the_plain_distance_bounds_opposite_errors(master: Color, one: Color, other: Color) {
+  claim 0.0 <= opposite_errors(master, one, other) <= straight_distance(other, one) + 2e-8
+  claim 0.0 <= straight_distance(other, one) <= 1e4
+
+  no_change_exceeds_the_plain_distance(
+    one.lightness - other.lightness,
+    one.red - other.red,
+    one.yellow - other.yellow,
+  )
+  opposite_sum_is_the_gap(master.lightness, one.lightness, other.lightness)
+  opposite_sum_is_the_gap(master.red, one.red, other.red)
+  opposite_sum_is_the_gap(master.yellow, one.yellow, other.yellow)
+}
+
+proof fn no_change_exceeds_the_plain_distance(lightness: F64, red: F64, yellow: F64) {
+  require lightness.abs() <= 2001.0, red.abs() <= 2001.0, yellow.abs() <= 2001.0
+
+  spec straight = (lightness * lightness + red * red + yellow * yellow).sqrt()
+
+  claim lightness.abs() <= straight + 1e-8
+  claim red.abs() <= straight + 1e-8
+  claim yellow.abs() <= straight + 1e-8
+}
+
+proof fn opposite_sum_is_the_gap(master: Coordinate, one: Coordinate, other: Coordinate) {
+  claim 0.0 <= opposite_sum(one - master, other - master) <= (one - other).abs() + 1e-9
+}
+
+proof fn a_limit_bounds_the_plain_distance(
+  errors: F64,
+  straight: F64,
+  total: Amount,
+  limit: Amount,
+  unit: Unit,
+) {
+  require 0.0 <= errors <= straight + 2e-8,
+    0.0 <= straight <= 1e4,
+    0 <= total <= limit,
+    total <= 1_000_000_000
+  require straight <= (F64(total) + 1e-5) * unit * 1.000001
+
+  claim errors <= (F64(limit.units) / 100.0 + 1e-4) * unit * 1.00001
+
+  prove F64(total) <= F64(total.units) / 100.0 * 1.000000001 + 1e-9
+  prove F64(total.units) <= F64(limit.units)
+}
