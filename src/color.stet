@@ -1,4 +1,6 @@
 // Works out the color that a sample shows under a lamp, in CIELAB.
+part color_terms
+
 import ./spectrum { Level, Reflectance, Spectrum }
 
 // A lamp's power at each wavelength, on any scale.
@@ -32,7 +34,8 @@ pub type Light { pub readonly lamp: Lamp, x: List<F64>, y: List<F64>, z: List<F6
   where x.size == y.size == z.size == lamp.power.values.size
 
 pub fn Light.new(lamp: Lamp, weights: Weights) -> Light fails LampError {
-  claim if succeeds { identical(result.lamp, lamp) }
+  claim succeeds == can_see_by(lamp, weights)
+  claim if succeeds { identical(result.lamp, lamp) and result.has_weights(weights) }
 
   Light {
     lamp,
@@ -43,11 +46,18 @@ pub fn Light.new(lamp: Lamp, weights: Weights) -> Light fails LampError {
 }
 
 fn shares_of_white(lamp: Lamp, weight: Spectrum) -> List<F64> fails LampError {
+  claim succeeds == has_white(lamp, weight)
+  claim if succeeds { are_shares(result, lamp, weight) }
+
   if not lamp.power.has_wavelengths_of(weight) { fail :other_wavelengths(lamp.name) }
 
   parts = List.filled_by(weight.values.size, i => lamp.power.values[i] * weight.values[i])
   var white = 0.0
-  for part in parts { white += part }
+  for at, part in parts {
+    invariant identical(white, sum_of_products(lamp.power.values[..at], weight.values[..at]))
+
+    white += part
+  }
 
   // CIELAB measures a color against the lamp's own white, so there has to be one to divide by.
   if white < F64.smallest_normal() or not white.is_finite() { fail :no_white(lamp.name) }
@@ -56,6 +66,8 @@ fn shares_of_white(lamp: Lamp, weight: Spectrum) -> List<F64> fails LampError {
 
 pub fn Light.color_of(self, sample: Reflectance) -> Color {
   require sample.has_wavelengths_of(@lamp.power)
+
+  claim @shows(sample, result)
 
   x = response(sample.values, @x)
   y = response(sample.values, @y)
@@ -66,8 +78,16 @@ pub fn Light.color_of(self, sample: Reflectance) -> Color {
 // Returns CIELAB's f of the sample's X, Y or Z, taken relative to the white's. That's a cube root,
 // which gives way to a straight line near black.
 fn response(reflectance: [Level], shares: [F64]) -> F64 {
+  require reflectance.size == shares.size
+
+  claim identical(result, cielab_f(sum_of_products(shares, reflectance)))
+
   var ratio = 0.0
-  for i, share in shares { ratio += share * reflectance[i] }
+  for i, share in shares {
+    invariant identical(ratio, sum_of_products(shares[..i], reflectance[..i]))
+
+    ratio += share * reflectance[i]
+  }
 
   if ratio > 216.0 / 24389.0 { ratio.cbrt() } else { (24389.0 / 27.0 * ratio + 16.0) / 116.0 }
 }

@@ -16,5 +16,12 @@ pub type Reflectance = Spectrum where it.values.all(value => value <= max_reflec
 pub const max_reflectance = 2.0
 
 pub fn Spectrum.has_wavelengths_of(self, other: Spectrum) -> Bool {
+  // Other modules' claims and code both rely on this, so it's pinned to the wavelengths themselves.
+  claim if @values.size >= 2 {
+    result
+      == (@values.size == other.values.size
+        and every i in 0..@values.size { @first + i * @step == other.first + i * other.step })
+  }
+
   @first == other.first and @step == other.step and @values.size == other.values.size
 }

@@ -1,0 +1,52 @@
+// The terms in which this module states its claims. None of this runs.
+part of color
+
+// Adds up from the first pair to the last, since the order of a sum of floats affects its rounding.
+spec fn sum_of_products(left: [F64], right: [F64]) -> F64 {
+  a = left.last() else return 0.0
+  b = right.last() else return 0.0
+  sum_of_products(left[..left.size - 1], right[..right.size - 1]) + a * b
+}
+
+// A perfect white's X, Y or Z.
+spec fn white_of(lamp: Lamp, weight: Spectrum) -> F64 {
+  sum_of_products(lamp.power.values, weight.values)
+}
+
+spec fn has_white(lamp: Lamp, weight: Spectrum) -> Bool {
+  lamp.power.has_wavelengths_of(weight)
+    and F64.smallest_normal() <= white_of(lamp, weight) <= F64.max_value()
+}
+
+// Whether the tables share their wavelengths, and give a white some X, Y and Z.
+pub spec fn can_see_by(lamp: Lamp, weights: Weights) -> Bool {
+  has_white(lamp, weights.x) and has_white(lamp, weights.y) and has_white(lamp, weights.z)
+}
+
+spec fn are_shares(shares: [F64], lamp: Lamp, weight: Spectrum) -> Bool {
+  shares.size == lamp.power.values.size == weight.values.size and every i, share in shares {
+    identical(share, lamp.power.values[i] * weight.values[i] / white_of(lamp, weight))
+  }
+}
+
+// Whether this is its lamp as seen by an observer with these weights.
+pub spec fn Light.has_weights(self, weights: Weights) -> Bool {
+  are_shares(@x, @lamp, weights.x)
+    and are_shares(@y, @lamp, weights.y)
+    and are_shares(@z, @lamp, weights.z)
+}
+
+// Whether `color` is the sample's CIELAB color, as CIE 15 defines it.
+pub spec fn Light.shows(self, sample: Spectrum, color: Color) -> Bool {
+  opaque
+  x = cielab_f(sum_of_products(@x, sample.values))
+  y = cielab_f(sum_of_products(@y, sample.values))
+  z = cielab_f(sum_of_products(@z, sample.values))
+  color.lightness == 116.0 * y - 16.0
+    and color.red == 500.0 * (x - y)
+    and color.yellow == 200.0 * (y - z)
+}
+
+spec fn cielab_f(ratio: F64) -> F64 {
+  if ratio > 216.0 / 24389.0 { ratio.cbrt() } else { (24389.0 / 27.0 * ratio + 16.0) / 116.0 }
+}
