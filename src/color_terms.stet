@@ -1,4 +1,4 @@
-// The terms in which this module states its claims. None of this runs.
+// The terms in which this module states its claims, and a law that follows. None of this runs.
 part of color
 
 // Adds up from the first pair to the last, since the order of a sum of floats affects its rounding.
@@ -49,4 +49,41 @@ pub spec fn Light.shows(self, sample: Spectrum, color: Color) -> Bool {
 
 spec fn cielab_f(ratio: F64) -> F64 {
   if ratio > 216.0 / 24389.0 { ratio.cbrt() } else { (24389.0 / 27.0 * ratio + 16.0) / 116.0 }
+}
+
+// No real table is refused for want of a white. It's enough that the lamp and the weight overlap at
+// one wavelength, `at`, and that their numbers are of an earthly size.
+pub proof fn ordinary_tables_have_a_white(lamp: Lamp, weight: Spectrum, at: Size) {
+  require lamp.power.has_wavelengths_of(weight), at < weight.values.size <= 1_000_000
+  require every power in lamp.power.values { power <= 1e12 }
+  require every value in weight.values { value <= 1e12 }
+  require lamp.power.values[at] >= 1e-9, weight.values[at] >= 1e-9
+
+  claim has_white(lamp, weight)
+
+  sum_is_in_range(lamp.power.values, weight.values, at)
+}
+
+proof fn sum_is_in_range(left: [F64], right: [F64], at: Size) {
+  require left.size == right.size <= 1_000_000
+  require every a in left { 0.0 <= a <= 1e12 }
+  require every b in right { 0.0 <= b <= 1e12 }
+
+  claim 0.0 <= sum_of_products(left, right) <= F64(left.size) * 2e24
+  claim if at < left.size and left[at] >= 1e-9 and right[at] >= 1e-9 {
+    sum_of_products(left, right) >= 1e-19
+  }
+
+  if left.size > 0 {
+    last = left.size - 1
+    sum_is_in_range(left[..last], right[..last], at)
+    one_more_product(sum_of_products(left[..last], right[..last]), left[last], right[last], last)
+  }
+}
+
+proof fn one_more_product(sum: F64, a: F64, b: F64, count: Size) {
+  require count < 1_000_000, 0.0 <= sum <= F64(count) * 2e24, 0.0 <= a <= 1e12, 0.0 <= b <= 1e12
+
+  claim 0.0 <= sum + a * b <= F64(count + 1) * 2e24
+  claim if sum >= 1e-19 { sum + a * b >= 1e-19 }
 }

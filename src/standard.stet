@@ -1,6 +1,6 @@
 // The master sample, as it looks under each lamp that the buyer requires.
 import ./buyer { Buyer, Requirement }
-import ./color { Color, Lamp, LampError, Light, Weights }
+import ./color { Color, Lamp, LampError, Light, Weights, can_see_by }
 import ./difference { Formula, Scale }
 import ./spectrum { Reflectance }
 
@@ -35,6 +35,10 @@ pub type Standard { pub readonly master: Reflectance, pub readonly booths: List<
 // Lamps that the buyer doesn't require are ignored.
 pub fn Standard.new(master: Reflectance, lamps: [Lamp], weights: Weights, buyer: Buyer) -> Standard
     fails StandardError | LampError {
+  claim succeeds == every requirement in buyer.requirements {
+    has_usable_lamp(lamps, requirement.lamp, weights, master)
+  }
+
   // Each of the buyer's requirements gets a booth, with the supplied lamp of that name.
   claim if succeeds {
     result.booths.size == buyer.requirements.size and every i, booth in result.booths {
@@ -50,6 +54,11 @@ pub fn Standard.new(master: Reflectance, lamps: [Lamp], weights: Weights, buyer:
     }
   }
 
+  // Each booth sees by these color weights.
+  claim if succeeds {
+    every booth in result.booths { booth.light.has_weights(weights) }
+  }
+
   var booths = List<Booth>()
   for requirement in buyer.requirements {
     light = Light.new(find_lamp(lamps, requirement.lamp), weights)
@@ -60,6 +69,15 @@ pub fn Standard.new(master: Reflectance, lamps: [Lamp], weights: Weights, buyer:
   }
 
   Standard { master, booths }
+}
+
+// Whether just one lamp has this name, and it goes with the other tables.
+spec fn has_usable_lamp(lamps: [Lamp], name: Str, weights: Weights, master: Reflectance) -> Bool {
+  lamps.count(lamp => lamp.name == name) == 1 and every lamp in lamps {
+    if lamp.name == name {
+      can_see_by(lamp, weights) and master.has_wavelengths_of(lamp.power)
+    }
+  }
 }
 
 fn find_lamp(lamps: [Lamp], name: Str) -> Lamp fails StandardError {
