@@ -176,6 +176,8 @@ fn compare_across(booth: Booth, readings: [Reading]) -> List<Comparison> {
   claim lists_across(result, booth, readings)
 
   colors = readings.map(reading => booth.light.color_of(reading.reflectance))
+  prove every i, one in readings { identical(colors[i], color_in(booth, one)) }
+
   List.filled_by(readings.size, i => {
     farthest = colors.find_max_by(other => booth.scale.distance(other, colors[i]))
       else panic("there's at least this reading")

@@ -22,33 +22,23 @@ pub proof fn opposite_errors_add_up(standard: Standard, roll: Roll, lamp: Size, 
   require lamp < standard.booths.size, i < roll.readings.size, j < roll.readings.size
 
   spec booth = standard.booths[lamp]
+  spec one = color_in(booth, roll.readings[i])
+  spec other = color_in(booth, roll.readings[j])
+  spec errors = opposite_errors(booth.master, one, other)
+  spec unit = booth.scale.widest_unit()
 
-  claim if judge(standard, roll) returns judgement
-      and judgement.verdict() != :redye
-      and booth.light.color_of(roll.readings[i].reflectance) returns one
-      and booth.light.color_of(roll.readings[j].reflectance) returns other
-      and booth.scale.distance(other, one) returns _ {
+  claim if judge(standard, roll) returns judgement and judgement.verdict() != :redye {
     limit = limit_for(judgement.verdict(), booth.requirement.across_roll)
-    opposite_errors(booth.master, one, other)
-      <= (F64(limit.units) / 100.0 + 1e-4) * booth.scale.widest_unit() * 1.00001
+    errors <= (F64(limit.units) / 100.0 + 1e-4) * unit * 1.00001
   }
 
-  if judge(standard, roll) returns judgement
-      and judgement.verdict() != :redye
-      and booth.light.color_of(roll.readings[i].reflectance) returns one
-      and booth.light.color_of(roll.readings[j].reflectance) returns other
-      and booth.scale.distance(other, one) returns _ {
+  if judge(standard, roll) returns judgement and judgement.verdict() != :redye {
     limit = limit_for(judgement.verdict(), booth.requirement.across_roll)
+    any_two_colors_have_a_difference(booth.scale, other, one)
     total = apart(booth, roll.readings[i], roll.readings[j])
     prove total <= limit
     the_plain_distance_bounds_opposite_errors(booth.master, one, other)
-    a_limit_bounds_the_plain_distance(
-      opposite_errors(booth.master, one, other),
-      straight_distance(other, one),
-      total,
-      limit,
-      booth.scale.widest_unit(),
-    )
+    a_limit_bounds_the_plain_distance(errors, straight_distance(other, one), total, limit, unit)
   }
 }
 
@@ -81,13 +71,15 @@ pub proof fn identical_readings_never_differ(
     scale.difference(color, light.color_of(other))
       == Difference { total: 0, lightness: 0, red: 0, yellow: 0 }
   }
+
+  if Light.new(lamp, weights) returns light and light.color_of(one) returns color {
+    any_two_colors_have_a_difference(scale, color, color)
+  }
 }
 
-// This holds even for a buyer whose limits are all zero. Any Standard meets the second condition,
-// since `Standard.new` has already made those calls.
+// This holds even for a buyer whose limits are all zero.
 pub proof fn a_perfect_roll_is_approved(standard: Standard, roll: Roll) {
   require every reading in roll.readings { identical(reading.reflectance, standard.master) }
-  require every booth in standard.booths { booth.light.color_of(standard.master) returns _ }
 
   claim if judge(standard, roll) succeeds { judge(standard, roll).verdict() == :approve }
 }

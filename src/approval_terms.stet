@@ -2,7 +2,7 @@
 part of approval
 
 spec fn color_in(booth: Booth, reading: Reading) -> Color {
-  booth.light.color_of(reading.reflectance)
+  booth.light.cielab(reading.reflectance)
 }
 
 spec fn off_master(booth: Booth, reading: Reading) -> Amount {

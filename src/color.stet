@@ -67,7 +67,7 @@ fn shares_of_white(lamp: Lamp, weight: Spectrum) -> List<F64> fails LampError {
 pub fn Light.color_of(self, sample: Reflectance) -> Color {
   require sample.has_wavelengths_of(@lamp.power)
 
-  claim @shows(sample, result)
+  claim identical(result, @cielab(sample))
 
   x = response(sample.values, @x)
   y = response(sample.values, @y)

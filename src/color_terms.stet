@@ -36,15 +36,23 @@ pub spec fn Light.has_weights(self, weights: Weights) -> Bool {
     and are_shares(@z, @lamp, weights.z)
 }
 
-// Whether `color` is the sample's CIELAB color, as CIE 15 defines it.
-pub spec fn Light.shows(self, sample: Spectrum, color: Color) -> Bool {
+// The sample's color, as CIELAB defines it. Other modules' claims use this in place of `color_of`,
+// since it has a value for every input.
+pub spec fn Light.cielab(self, sample: Spectrum) -> Color {
   opaque
   x = cielab_f(sum_of_products(@x, sample.values))
   y = cielab_f(sum_of_products(@y, sample.values))
   z = cielab_f(sum_of_products(@z, sample.values))
-  color.lightness == 116.0 * y - 16.0
-    and color.red == 500.0 * (x - y)
-    and color.yellow == 200.0 * (y - z)
+  Color {
+    lightness: in_range(116.0 * y - 16.0),
+    red: in_range(500.0 * (x - y)),
+    yellow: in_range(200.0 * (y - z)),
+  }
+}
+
+// The zero is never compared with anything, since `color_of` doesn't return in that case.
+spec fn in_range(value: F64) -> Coordinate {
+  if -1000.0 <= value <= 1000.0 { value } else { 0.0 }
 }
 
 spec fn cielab_f(ratio: F64) -> F64 {

@@ -30,7 +30,7 @@ pub type Booth {
 pub type Standard { pub readonly master: Reflectance, pub readonly booths: List<Booth> }
   claim @booths.size > 0
   claim every booth in @booths { @master.has_wavelengths_of(booth.light.lamp.power) }
-  claim every booth in @booths { identical(booth.master, booth.light.color_of(@master)) }
+  claim every booth in @booths { identical(booth.master, booth.light.cielab(@master)) }
 
 // Lamps that the buyer doesn't require are ignored.
 pub fn Standard.new(master: Reflectance, lamps: [Lamp], weights: Weights, buyer: Buyer) -> Standard
