@@ -52,6 +52,7 @@ pub fn Judgement.failures(self) -> List<Comparison> {
 // Returns the failure that decided the verdict. Of several, it's the first that's furthest over its
 // limit for approval.
 pub fn Judgement.worst_failure(self) -> Comparison? {
+  claim never panics
   claim (result is none) == (@verdict() == :approve)
   claim if result is some(worst) { @comparisons.has(worst) and worst.verdict() == @verdict() }
   claim if result is some(worst) {
@@ -77,6 +78,7 @@ pub fn judge(standard: Standard, roll: Roll) -> Judgement fails OtherWavelengths
   spec booths = standard.booths
   spec readings = roll.readings
 
+  claim never panics except [color.response_out_of_range]
   claim succeeds
     == every reading in readings { reading.reflectance.has_wavelengths_of(standard.master) }
 
@@ -154,6 +156,11 @@ pub fn judge(standard: Standard, roll: Roll) -> Judgement fails OtherWavelengths
 }
 
 fn compare_with_master(booth: Booth, readings: [Reading]) -> List<Comparison> {
+  proved require every one in readings {
+    one.reflectance.has_wavelengths_of(booth.light.lamp.power)
+  }
+
+  claim never panics except [color.response_out_of_range]
   claim every comparison in result { was_measured(comparison, booth, readings) }
   claim covers_master(result, booth, readings)
   claim lists_master(result, booth, readings)
@@ -171,6 +178,11 @@ fn compare_with_master(booth: Booth, readings: [Reading]) -> List<Comparison> {
 // reading's worst pair is kept, since the others can't change the verdict. A tie goes to the
 // reading that comes first, so if all the readings are alike, each is paired with the first.
 fn compare_across(booth: Booth, readings: [Reading]) -> List<Comparison> {
+  proved require every one in readings {
+    one.reflectance.has_wavelengths_of(booth.light.lamp.power)
+  }
+
+  claim never panics except [color.response_out_of_range]
   claim every comparison in result { was_measured(comparison, booth, readings) }
   claim covers_across(result, booth, readings)
   claim lists_across(result, booth, readings)

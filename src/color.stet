@@ -34,6 +34,7 @@ pub type Light { pub readonly lamp: Lamp, x: List<F64>, y: List<F64>, z: List<F6
   where x.size == y.size == z.size == lamp.power.values.size
 
 pub fn Light.new(lamp: Lamp, weights: Weights) -> Light fails LampError {
+  claim never panics
   claim succeeds == can_see_by(lamp, weights)
   claim if succeeds { identical(result.lamp, lamp) and result.has_weights(weights) }
 
@@ -67,6 +68,7 @@ fn shares_of_white(lamp: Lamp, weight: Spectrum) -> List<F64> fails LampError {
 pub fn Light.color_of(self, sample: Reflectance) -> Color {
   require sample.has_wavelengths_of(@lamp.power)
 
+  claim never panics except [response_out_of_range]
   claim identical(result, @cielab(sample))
 
   x = response(sample.values, @x)
@@ -77,7 +79,7 @@ pub fn Light.color_of(self, sample: Reflectance) -> Color {
 
 // Returns CIELAB's f of the sample's X, Y or Z, taken relative to the white's. That's a cube root,
 // which gives way to a straight line near black.
-fn response(reflectance: [Level], shares: [F64]) -> F64 {
+fn response(reflectance: [Level], shares: [F64]) -> Response {
   require reflectance.size == shares.size
 
   claim identical(result, cielab_f(sum_of_products(shares, reflectance)))
@@ -89,5 +91,15 @@ fn response(reflectance: [Level], shares: [F64]) -> F64 {
     ratio += share * reflectance[i]
   }
 
-  if ratio > 216.0 / 24389.0 { ratio.cbrt() } else { (24389.0 / 27.0 * ratio + 16.0) / 116.0 }
+  f = if ratio > 216.0 / 24389.0 { ratio.cbrt() } else { (24389.0 / 27.0 * ratio + 16.0) / 116.0 }
+  Response.of(f) else response_out_of_range()
+}
+
+// Black gives 16 / 116, and a reflectance of 2 gives the cube root of 2.
+type Response = F64 where 0.13 <= it <= 1.3
+
+// The prover follows neither a cube root nor the shares of a table of any scale, so this is left to
+// a check at run time.
+pub fn response_out_of_range() -> never {
+  panic("a white's shares add up to 1, and no reflectance is above 2")
 }

@@ -1,4 +1,5 @@
 import ./samples { band_weights, bands, even_lamp }
+import ./spectrum { max_reflectance }
 
 fn Color.is_near(self, lightness: F64, red: F64, yellow: F64) -> Bool {
   [@lightness - lightness, @red - red, @yellow - yellow].all(error => error.abs() < 1e-4)
@@ -69,4 +70,31 @@ test "any lamp that's accepted shows a perfect white as white" (
   lamp = Lamp { name: "any", power: bands(power[0], power[1], power[2]) }
   light = Light.new(lamp, Weights { x: curve, y: curve, z: curve }) catch :no_white(_) { return }
   expect light.color_of(bands(1.0, 1.0, 1.0)).is_near(100.0, 0.0, 0.0)
+}
+
+// The next two tests try the check that `judge` is let off when it claims that it never panics.
+data Band { power: Level, x: Level, y: Level, z: Level, reflectance: Fraction }
+type Fraction = F64 where 0.0 <= it <= max_reflectance
+
+test "any sample has a color under any lamp that's accepted" (rows: List<Band>) {
+  blank = Spectrum { first: 400, step: 10, values: [] }
+  lamp = Lamp { name: "any", power: Spectrum { ..blank, values: rows.map(row => row.power) } }
+  weights = Weights {
+    x: Spectrum { ..blank, values: rows.map(row => row.x) },
+    y: Spectrum { ..blank, values: rows.map(row => row.y) },
+    z: Spectrum { ..blank, values: rows.map(row => row.z) },
+  }
+
+  light = Light.new(lamp, weights) catch :no_white(_) { return }
+  color = light.color_of(Spectrum { ..blank, values: rows.map(row => row.reflectance) })
+  expect -1e-9 <= color.lightness <= 130.16
+}
+
+test "the brightest sample has its color under a long table at either end of the scale" {
+  // The second's products are too small for a float's full precision.
+  level = each(1.0, 1e-156, 4e151)
+  flat = Spectrum { first: 1, step: 1, values: List.filled(100_000, level) }
+  light = Light.new(Lamp { name: "flat", power: flat }, Weights { x: flat, y: flat, z: flat })
+  brightest = Spectrum { ..flat, values: List.filled(100_000, max_reflectance) }
+  expect light.color_of(brightest).is_near(130.1508, 0.0, 0.0)
 }

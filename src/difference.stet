@@ -78,6 +78,7 @@ pub spec fn straight_distance(one: Color, other: Color) -> F64 {
 }
 
 pub fn Scale.new(formula: Formula, master: Color) -> Scale {
+  claim never panics except [hue_unit_out_of_range]
   claim if formula is :cielab {
     result.widest_unit() == 1.0 and result.narrowest_unit() == 1.0
   }
@@ -92,8 +93,8 @@ pub fn Scale.new(formula: Formula, master: Color) -> Scale {
 fn cmc_scale(weights: CmcWeights, master: Color) -> Scale {
   // No unit is so wide that it hides an error, or so narrow that it makes one up. The last bound is
   // only tested, since the prover can't follow a cosine.
-  claim 0.51 * F64(weights.lightness) <= result.lightness <= 2.33 * F64(weights.lightness)
-  claim 0.63 * F64(weights.chroma) <= result.chroma <= 5.51 * F64(weights.chroma)
+  claim 0.51 * factor(weights.lightness) <= result.lightness <= 2.33 * factor(weights.lightness)
+  claim 0.63 * factor(weights.chroma) <= result.chroma <= 5.51 * factor(weights.chroma)
   tested claim 0.22 <= result.hue <= 5.51
 
   lightness = master.lightness
@@ -110,11 +111,22 @@ fn cmc_scale(weights: CmcWeights, master: Color) -> Scale {
   }
 
   Scale {
-    lightness: F64(weights.lightness) * s_l,
-    chroma: F64(weights.chroma) * s_c,
-    hue: s_c * (f * t + 1.0 - f),
+    lightness: factor(weights.lightness) * s_l,
+    chroma: factor(weights.chroma) * s_c,
+    hue: Unit.of(s_c * (f * t + 1.0 - f)) else hue_unit_out_of_range(),
   }
 }
+
+// The prover can bound this for the largest weights too, unlike `F64(weight)`.
+fn factor(weight: CmcWeight) -> F64 {
+  claim 0.0099 <= result <= 1e17
+  claim if weight <= 1000 { (result - F64(weight)).abs() <= 1e-9 }
+
+  F64(weight.units) / 100.0
+}
+
+// The prover can't follow a cosine, so this is left to a check at run time.
+pub fn hue_unit_out_of_range() -> never { panic("a cosine is from -1 to 1") }
 
 fn chroma_of(color: Color) -> F64 { (color.red * color.red + color.yellow * color.yellow).sqrt() }
 

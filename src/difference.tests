@@ -46,6 +46,17 @@ test "neither CMC weight forgives an error in hue" {
   expect (total - 14.142136 / 0.857916).abs() < 1e-4
 }
 
+// This tries the check that `Standard.new` is let off when it claims that it never panics.
+test "the unit of hue is a part of the unit of chroma, all the way around the hue circle" {
+  chroma = each(0.0, 1e-200, 1.0, 30.0, 1000.0)
+  formula = Formula.cmc(CmcWeights { lightness: 1, chroma: 1 })
+  for degrees in 0..360 {
+    angle = F64(degrees).to_radians()
+    scale = Scale.new(formula, lab(50.0, chroma * angle.cos(), chroma * angle.sin()))
+    expect 0.359 * scale.chroma <= scale.hue <= 1.001 * scale.chroma
+  }
+}
+
 test "a total is rounded up, but not for floating-point noise" {
   expect cielab(lab(50.0, 0.0, 0.0), lab(51.004, 0.0, 0.0)).total == 1.01
   expect cielab(lab(50.0, 0.0, 0.0), lab(50.0001, 0.0, 0.0)).total == 0.01

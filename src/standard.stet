@@ -35,6 +35,7 @@ pub type Standard { pub readonly master: Reflectance, pub readonly booths: List<
 // Lamps that the buyer doesn't require are ignored.
 pub fn Standard.new(master: Reflectance, lamps: [Lamp], weights: Weights, buyer: Buyer) -> Standard
     fails StandardError | LampError {
+  claim never panics except [color.response_out_of_range, difference.hue_unit_out_of_range]
   claim succeeds == every requirement in buyer.requirements {
     has_usable_lamp(lamps, requirement.lamp, weights, master)
   }
@@ -64,8 +65,8 @@ pub fn Standard.new(master: Reflectance, lamps: [Lamp], weights: Weights, buyer:
     light = Light.new(find_lamp(lamps, requirement.lamp), weights)
     if not master.has_wavelengths_of(light.lamp.power) { fail StandardError.master_wavelengths }
 
-    color = light.color_of(master)
-    booths.push(Booth { requirement, light, master: color, scale: Scale.new(buyer.formula, color) })
+    seen = light.color_of(master)
+    booths.push(Booth { requirement, light, master: seen, scale: Scale.new(buyer.formula, seen) })
   }
 
   Standard { master, booths }
