@@ -10,12 +10,14 @@ import os
 import random
 import re
 import subprocess
+from collections import namedtuple
 from pathlib import Path
 
 EXAMPLE = Path(__file__).resolve().parent.parent / "example"
 WAVELENGTHS = range(400, 701, 10)
 LANES = ["left", "middle", "right"]
 VERDICTS = {"approve": 0, "separate rooms": 3, "redye": 4}
+HEADINGS = ["lamp", "position", "against", "difference", "limits", "verdict", "direction"]
 WORDS = [("lighter", "darker"), ("redder", "greener"), ("yellower", "bluer")]
 
 
@@ -26,7 +28,7 @@ def read_table(name):
 
 LAMPS = read_table("lamps.csv")
 WEIGHTS = read_table("weights.csv")
-REQUIREMENTS = json.loads((EXAMPLE / "buyer.json").read_text())["requirements"]
+EXAMPLE_BUYER = json.loads((EXAMPLE / "buyer.json").read_text())
 
 
 def lab(lamp, reflectance):
@@ -42,7 +44,7 @@ def lch(color):
     return color[0], math.hypot(color[1], color[2]), math.atan2(color[2], color[1]) % math.tau
 
 
-def cmc_2_1(master, one, other):
+def cmc(weights, master, one, other):
     l, c, h = lch(master)
     if math.radians(164) <= h <= math.radians(345):
         t = 0.56 + abs(0.2 * math.cos(h + math.radians(168)))
@@ -55,50 +57,96 @@ def cmc_2_1(master, one, other):
 
     (l1, c1, h1), (l2, c2, h2) = lch(one), lch(other)
     hue = 2 * math.sqrt(c1 * c2) * math.sin((h2 - h1) / 2)
-    total = math.hypot((l2 - l1) / (2 * s_l), (c2 - c1) / s_c, hue / s_h)
-    return math.ceil(round(total * 100, 4)) / 100
+    lightness = (l2 - l1) / (weights["lightness"] * s_l)
+    chroma = (c2 - c1) / (weights["chroma"] * s_c)
+    return math.hypot(lightness, chroma, hue / s_h)
 
 
-def expected_failures(master, roll):
-    """Yields the cells of each row of the failure table, with the direction as a set."""
-    for requirement in REQUIREMENTS:
+def hundredths_apart(formula, master, one, other):
+    total = math.dist(one, other) if formula == "cielab" else cmc(formula["cmc"], master, one, other)
+    return math.ceil(round(total * 100, 4))
+
+
+def direction(reference, color):
+    changes = [round(new - old, 2) for old, new in zip(reference, color)]
+    shifts = sorted(zip(changes, WORDS), key=lambda shift: -abs(shift[0]))
+    parts = [f"{abs(by):.2f} {words[by < 0]}" for by, words in shifts if by]
+    return ", ".join(parts) or "off by under 0.01 each way"
+
+
+# The total and the limits are in hundredths. The first limit is for approval.
+Comparison = namedtuple("Comparison", "lamp position against total limits direction")
+
+
+def compare(buyer, master, roll):
+    """Yields each reading against the master, and against the first that's least like it."""
+    for requirement in buyer["requirements"]:
         lamp = requirement["lamp"]
         standard = lab(lamp, master)
         colors = {f"{meters} m {lane}": lab(lamp, values) for meters, lane, values in roll}
         for kind, references in ("from_master", {"master": standard}), ("across_roll", colors):
-            limits = requirement[kind]
+            limits = [round(limit * 100) for limit in requirement[kind].values()]
             for position, color in colors.items():
-                against = max(references, key=lambda name: cmc_2_1(standard, references[name], color))
-                total = cmc_2_1(standard, references[against], color)
-                if total <= limits["approve"]:
-                    continue
-                changes = [round(new - old, 2) for old, new in zip(references[against], color)]
-                yield [
-                    lamp,
-                    position,
-                    against,
-                    f"{total:.2f}",
-                    "/".join(f"{limit:.2f}" for limit in limits.values()),
-                    "separate rooms" if total <= limits.get("separate_rooms", 0) else "redye",
-                    {f"{abs(by):.2f} {words[by < 0]}" for by, words in zip(changes, WORDS) if by},
-                ]
+                totals = {
+                    name: hundredths_apart(buyer["formula"], standard, other, color)
+                    for name, other in references.items()
+                }
+                against = max(totals, key=totals.get)
+                off = direction(references[against], color)
+                yield Comparison(lamp, position, against, totals[against], limits, off)
 
 
-def run(master, roll):
-    """Returns the program's exit code, and its failures in the form above."""
+def verdict_of(one):
+    if one.total <= one.limits[0]:
+        return "approve"
+    return "separate rooms" if one.total <= one.limits[-1] else "redye"
+
+
+def decimal(hundredths):
+    return f"{hundredths / 100:.2f}"
+
+
+def expected(buyer, master, roll):
+    """Returns the exit code, and the whole report as the cells of each line."""
+    comparisons = list(compare(buyer, master, roll))
+    failures = [one for one in comparisons if verdict_of(one) != "approve"]
+    verdict = max(map(verdict_of, comparisons), key=VERDICTS.get)
+
+    lines = [["Verdict: " + verdict.replace("separate", "approve for separate")]]
+    if failures:
+        deciding = [one for one in failures if verdict_of(one) == verdict]
+        worst = max(deciding, key=lambda one: one.total - one.limits[0])
+        where = f"{worst.position} against {worst.against} under {worst.lamp}"
+        lines.append([f"Worst: {where} is {worst.direction}"])
+
+    lines += [[""], ["Largest differences"], ["lamp", "from master", "across roll"]]
+    for lamp in (requirement["lamp"] for requirement in buyer["requirements"]):
+        of_lamp = [one for one in comparisons if one.lamp == lamp]
+        from_master = max(one.total for one in of_lamp if one.against == "master")
+        across = max(one.total for one in of_lamp if one.against != "master")
+        lines.append([lamp, decimal(from_master), decimal(across)])
+
+    if failures:
+        lines += [[""], ["Failures"], HEADINGS]
+    for one in failures:
+        numbers = [decimal(one.total), "/".join(map(decimal, one.limits))]
+        lines.append([one.lamp, one.position, one.against, *numbers, verdict_of(one), one.direction])
+    return VERDICTS[verdict], lines
+
+
+def run(buyer, master, roll):
+    """Returns the program's exit code and report, in the form above."""
+    Path("buyer.json").write_text(json.dumps(buyer))
     with open("master.csv", "w") as file:
         csv.writer(file).writerows([["sample", *WAVELENGTHS], ["master", *master]])
     with open("roll.csv", "w") as file:
         rows = [[meters, lane, *values] for meters, lane, values in roll]
         csv.writer(file).writerows([["meters", "lane", *WAVELENGTHS], *rows])
 
-    command = [os.environ["PROGRAM"], "roll.csv", "--master", "master.csv"]
-    for name in "lamps.csv", "weights.csv", "buyer.json":
-        command += ["--" + Path(name).stem, EXAMPLE / name]
+    command = [os.environ["PROGRAM"], "roll.csv", "--master", "master.csv", "--buyer", "buyer.json"]
+    command += ["--lamps", EXAMPLE / "lamps.csv", "--weights", EXAMPLE / "weights.csv"]
     done = subprocess.run(command, stdout=subprocess.PIPE, text=True)
-
-    rows = [re.split(" {2,}", line) for line in done.stdout.partition("Failures\n")[2].splitlines()]
-    return done.returncode, [row[:-1] + [set(row[-1].split(", "))] for row in rows[1:]]
+    return done.returncode, [re.split(" {2,}", line) for line in done.stdout.splitlines()]
 
 
 def dyed(rng, base, strength):
@@ -108,21 +156,56 @@ def dyed(rng, base, strength):
     return [min(1, round(r * math.exp(amount * band), 5)) for r, band in zip(base, bands)]
 
 
+def random_tolerance(rng):
+    approve = rng.choice([0, 10, 30, 50, 80, 100, 150, 250])
+    if rng.random() < 0.3:
+        return {"approve": approve / 100}
+    wider = approve + rng.choice([0, 25, 70, 200])
+    return {"approve": approve / 100, "separate_rooms": wider / 100}
+
+
+def random_buyer(rng):
+    """Returns a buyer with either formula, and with some of the lamps in any order."""
+    weights = {"lightness": rng.choice([0.75, 1, 1.37, 2]), "chroma": rng.choice([0.5, 1, 1.25, 3])}
+    return {
+        "formula": rng.choice(["cielab", {"cmc": weights}, {"cmc": weights}]),
+        "requirements": [
+            {"lamp": lamp, "from_master": random_tolerance(rng), "across_roll": random_tolerance(rng)}
+            for lamp in rng.sample(list(LAMPS), rng.randint(1, len(LAMPS)))
+        ],
+    }
+
+
+def jumbled(rng, roll):
+    """Returns the roll in any order, with one spectrum read twice, so that there are ties."""
+    roll = rng.sample(roll, len(roll))
+    source, target = rng.sample(range(len(roll)), 2)
+    roll[target] = (*roll[target][:2], roll[source][2])
+    return roll
+
+
+def check(case, buyer, master, roll):
+    """Compares one run with the calculation, and returns its exit code."""
+    actual, wanted = run(buyer, master, roll), expected(buyer, master, roll)
+    assert actual == wanted, f"case {case}, for {buyer}:\n{actual}\nbut expected\n{wanted}"
+    return actual[0]
+
+
 def check_random_rolls():
-    rng = random.Random(1)
-    codes = set()
+    rng, variety = random.Random(1), random.Random(2)
+    codes = {"example": set(), "cielab": set(), "cmc": set()}
     for case in range(200):
         master = dyed(rng, dyed(rng, [rng.choice([0.006, 0.05, 0.3])] * len(WAVELENGTHS), 2), 2)
         batch, unevenness = dyed(rng, master, 0.12), rng.choice([0.005, 0.04])
         roll = [(meters, lane, dyed(rng, batch, unevenness)) for meters in (0, 15) for lane in LANES]
 
-        failures = list(expected_failures(master, roll))
-        code = max((VERDICTS[failure[5]] for failure in failures), default=0)
-        actual = run(master, roll)
-        assert actual == (code, failures), f"case {case}: {actual}, but expected {code, failures}"
-        codes.add(code)
+        codes["example"].add(check(case, EXAMPLE_BUYER, master, roll))
+        for buyer in [random_buyer(variety) for _ in range(4)]:
+            formula = "cielab" if buyer["formula"] == "cielab" else "cmc"
+            codes[formula].add(check(case, buyer, master, jumbled(variety, roll)))
 
-    assert codes == set(VERDICTS.values()), "every verdict should come up"
+    for kind, seen in codes.items():
+        assert seen == set(VERDICTS.values()), f"every verdict should come up for {kind} buyers"
 
 
 def check_long_roll():
@@ -131,10 +214,11 @@ def check_long_roll():
     roll = [(meters, lane, master) for meters in range(1000) for lane in LANES]
     roll[2000] = (666, "right", [0.26] * len(WAVELENGTHS))
 
-    code, failures = run(master, roll)
+    code, lines = run(EXAMPLE_BUYER, master, roll)
+    failures = lines[lines.index(HEADINGS) + 1 :]
     assert code == VERDICTS["redye"]
     assert [row[:2] for row in failures if row[2] == "master"] == [
-        [requirement["lamp"], "666 m right"] for requirement in REQUIREMENTS
+        [requirement["lamp"], "666 m right"] for requirement in EXAMPLE_BUYER["requirements"]
     ]
     assert all("666 m right" in row[1:3] for row in failures)
 
