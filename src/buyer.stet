@@ -36,5 +36,9 @@ Buyer is Json
 pub fn read_buyer(text: Str) -> Buyer { json.decode_strict<Buyer>(text) }
 
 fn has_distinct_lamps(requirements: [Requirement]) -> Bool {
+  claim result == every i in 0..requirements.size {
+    every j in 0..i { requirements[i].lamp != requirements[j].lamp }
+  }
+
   requirements.all(one => requirements.count(other => other.lamp == one.lamp) == 1)
 }

@@ -39,6 +39,11 @@ test "a buyer is read from JSON" {
 test "a buyer must require some lamps, each once" {
   expect problem(buyer_text("")) == "must require at least one lamp"
   expect problem(buyer_text("{daylight},{daylight}")) == "names a lamp twice"
+
+  stricter = daylight.replace("0.8", "0.7")
+  other = daylight.replace("D65", "d65")
+  expect problem(buyer_text("{daylight},{other}")) == "no problem"
+  expect problem(buyer_text("{daylight},{other},{stricter}")) == "names a lamp twice"
 }
 
 test "a fault in a buyer's terms is described" {

@@ -55,6 +55,10 @@ spec fn is_read(readings: [Reading], position: Position) -> Bool {
 pub fn Roll.new(take readings: List<Reading>) -> Roll fails RollError {
   claim succeeds == is_complete(old readings)
   claim if succeeds { identical(result.readings, old readings) }
+  claim if fails :not_read(position) { not is_read(old readings, position) }
+  claim if fails :read_twice(position) {
+    (old readings).count(reading => reading.position == position) >= 2
+  }
 
   if readings.is_empty() { fail :no_readings }
 

@@ -39,6 +39,15 @@ test "a required lamp must have exactly one table" {
   ) fails StandardError.lamp_twice("even")
 }
 
+test "a lamp's name has to match exactly" {
+  lamps = [Lamp { name: each("Even", "even ", "eve", "evening"), power: bands(1.0, 2.0, 3.0) }]
+  buyer = buyer_requiring(["even"])
+  expect Standard.new(gray(), lamps, band_weights(), buyer) fails StandardError.no_lamp("even")
+
+  standard = Standard.new(gray(), lamps + [even_lamp()], band_weights(), buyer)
+  expect standard.booths.map(booth => booth.light.lamp) == [even_lamp()]
+}
+
 test "a master at other wavelengths is refused" {
   master = Spectrum { ..gray(), first: 400 }
   expect Standard.new(

@@ -93,6 +93,11 @@ fn read_rows(text: Str, label_names: [Str]) -> List<Row> {
 
 // Returns the first wavelength and the step between them.
 fn read_header(header: [Text], label_names: [Str], line: Int) -> (Nanometers, Nanometers) {
+  // A Spectrum keeps only these two numbers, so they have to give every column's wavelength.
+  claim if succeeds {
+    every i, cell in header[label_names.size..] { cell.to_int() == result.0 + i * result.1 }
+  }
+
   labels = label_names.join(",")
   if header.size < label_names.size + 2 or header[..label_names.size].join(",") != labels {
     fail problem_at(

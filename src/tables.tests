@@ -25,6 +25,25 @@ test "each kind of table is read" {
   }
 }
 
+type Millimeters = Int where 0 <= it <= 10_000_000
+type Fraction = F64 where 0.0 <= it <= 2.0
+
+test "each reading keeps its own position and values, in the file's order" (
+  spots: Map<Millimeters, [[Fraction; 3]; 3]>,
+) {
+  var readings = List<Reading>(), text = "meters,lane,450,550,650"
+  for lane in [Lane.right, :left, :middle] {
+    for millimeters, across in spots {
+      [blue, green, red] = across[Int(lane)]
+      position = Position { meters: Length.units(millimeters), lane }
+      readings.push(Reading { position, reflectance: bands(blue, green, red) })
+      text.add("\n{position.meters},{lane.name},{blue},{green},{red}")
+    }
+  }
+
+  if spots.size > 0 { expect read_roll(text).readings == readings }
+}
+
 test "a byte-order mark, CR LF, blank lines and spaces are accepted" {
   expect read_master("\u{feff}sample, 450, 550, 650\r\n\r\nM-1, 0.1, 0.2, 0.3\r\n")
     == bands(0.1, 0.2, 0.3)
@@ -44,10 +63,17 @@ test "a fault in a roll's table is described" {
       "650,550,450",
       "line 1: wavelengths must rise in even steps, but 550 follows 650",
     ),
+    (
+      "450,550,650",
+      "450,450,450",
+      "line 1: wavelengths must rise in even steps, but 450 follows 450",
+    ),
+    ("650", "650,750,860", "line 1: wavelengths must rise in even steps, but 860 follows 750"),
     ("0.1", "0,1", "line 2: expected 5 cells, but found 6"),
     (",1.5", "", "line 4: expected 5 cells, but found 4"),
     ("1.5", "15", "line 4: a reflectance is above 2; write 18% as 0.18"),
     ("2.5,left", "-1,left", "line 2: meters must be 0 or more, with up to three decimals"),
+    ("2.5,left", "2.5001,left", "line 2: meters must be 0 or more, with up to three decimals"),
     ("middle", "center", "line 3: lane must be left, middle or right"),
     ("middle", "left", "there are two readings at 2.5 m left"),
     ("2.5,right", "3,right", "there's no reading at 2.5 m right"),
