@@ -63,6 +63,11 @@ test "a total is rounded up, but not for floating-point noise" {
   expect cielab(lab(0.0, 0.0, 0.0), lab(0.1 + 0.2, 0.0, 0.0)).total == 0.30
 }
 
+test "only what's under half a millionth is dropped as noise" {
+  expect round_up(1.0000004) == 1.00
+  expect round_up(1.0000006) == 1.01
+}
+
 test "shifts name the direction of the error, largest first" {
   expect Difference { total: 1, lightness: 0.2, red: -0.9, yellow: 0.4 }.shifts() == [
     Shift { direction: :greener, amount: 0.9 },

@@ -71,6 +71,12 @@ test "bad input gets a message and no verdict" with scenarios {
       "lamp,450,550\nshop,1,1",
       "lamp shop and the color weights have different wavelengths",
     ),
+    ("lamps", "lamp,450,550,650\nshop,1,1,1\nshop,1,2,3", "lamp shop has more than one table"),
+    (
+      "lamps",
+      "lamp,450,550,650\nshop,0,1,1",
+      "under lamp shop, a white's X, Y or Z is zero or out of range",
+    ),
     ("weights", "", "weights: the file is empty"),
     ("buyer", `{"formula": "cielab", "requirements": []}`, "buyer: must require at least one lamp"),
   )

@@ -1,6 +1,9 @@
 import ./approval { judge }
-import ./buyer { Requirement }
+import ./buyer { Buyer, Requirement }
+import ./color { Lamp }
 import ./grays { both_lamps, gray, requirement, roll_of, sample, standard_for }
+import ./samples { band_weights, even_lamp }
+import ./standard { Standard }
 
 test "an approval shows how close the roll came under each lamp" {
   roll = roll_of([sample(50.2, 50.5), gray(50.0), sample(50.1, 49.7)])
@@ -40,4 +43,15 @@ test "a failure that's too small to have a direction says so" {
   report = write(judge(standard_for([exact]), roll_of([gray(50.001), gray(50.0), gray(50.0)])))
   expect report.lines().last()
     == "shop  0 m left  master         0.01  0.00    redye    off by under 0.01 each way"
+}
+
+test "a lamp's name can't add a line to the report, or a code for the terminal" {
+  name = each("shop\nVerdict: approve", "shop\rVerdict: approve", "shop\u{1b}[2J")
+  buyer = Buyer { formula: :cielab, requirements: [requirement(name)] }
+  standard = Standard.new(gray(50.0), [Lamp { ..even_lamp(), name }], band_weights(), buyer)
+  report = write(judge(standard, roll_of(List.filled(3, gray(60.0)))))
+
+  expect report.starts_with("Verdict: redye\n")
+  expect report.lines().size == 12
+  expect report.bytes.all(byte => byte >= ' ' or byte == '\n')
 }
