@@ -179,6 +179,7 @@ pub fn Scale.distance(self, reference: Color, sample: Color) -> Amount {
 }
 
 fn Scale.unrounded_distance(self, reference: Color, sample: Color) -> F64 {
+  claim never panics
   claim 0.0 <= result <= 1e8
   claim if sample == reference { result.abs() <= 1e-10 }
   claim straight_distance(reference, sample) <= result * @widest_unit() * 1.00000001 + 1e-9
@@ -205,16 +206,23 @@ fn Scale.unrounded_distance(self, reference: Color, sample: Color) -> F64 {
 // Rounds up, so that 1.004 can't slip under a limit of 1.00. Rounding to millionths comes first, so
 // that floating-point noise can't push an exact 1.00 over it.
 fn round_up(distance: F64) -> Amount {
+  proved require 0.0 <= distance <= 1e8
+
+  claim never panics
+  claim 0 <= result <= 1_000_000_000
   claim if distance.abs() <= 1e-10 { result == 0 }
-  claim if 0.0 <= distance <= 1e8 { distance - 1e-6 <= F64(result) <= distance + 0.01 }
+  claim distance - 1e-6 <= F64(result) <= distance + 0.01
 
   millionths = (distance * 1e6).round().to_int() else panic("coordinates and units have ranges")
   Amount.units(millionths.ceil_div(10_000))
 }
 
 fn round_to_nearest(change: F64) -> Amount {
+  proved require change.abs() <= 1e4
+
+  claim never panics
   claim if change.abs() <= 1e-10 { result == 0 }
-  claim if change.abs() <= 1e4 { is_rounded(result, change) }
+  claim is_rounded(result, change)
 
   Amount.units((change * 100.0).round().to_int() else panic("coordinates have a range"))
 }

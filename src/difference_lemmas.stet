@@ -14,7 +14,13 @@ proof fn chroma_is_part_of_the_change(one: Color, other: Color) {
   claim chroma.abs() <= 3000.0
   claim chroma * chroma <= red * red + yellow * yellow + 1e-7
 
-  prove one.red * other.red + one.yellow * other.yellow <= chroma_of(one) * chroma_of(other) + 1e-8
+  cauchy_schwarz(one.red, one.yellow, other.red, other.yellow)
+}
+
+proof fn cauchy_schwarz(a: F64, b: F64, c: F64, d: F64) {
+  require a.abs() <= 1000.0, b.abs() <= 1000.0, c.abs() <= 1000.0, d.abs() <= 1000.0
+
+  claim a * c + b * d <= (a * a + b * b).sqrt() * (c * c + d * d).sqrt() + 1e-8
 }
 
 // The squares of lightness, chroma and hue add up to the square of the plain distance, and each is
