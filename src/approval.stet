@@ -135,6 +135,8 @@ pub fn judge(standard: Standard, roll: Roll) -> Judgement fails OtherWavelengths
 
     invariant every done in booths[..at] { covers_master(comparisons, done, readings) }
     invariant every done in booths[..at] { covers_across(comparisons, done, readings) }
+
+    // Each booth's comparisons go after those of the booths before it.
     invariant is_in_order(comparisons, booths[..at], readings)
 
     comparisons.append(compare_with_master(booth, roll.readings))

@@ -34,9 +34,7 @@ pub proof fn opposite_errors_add_up(standard: Standard, roll: Roll, lamp: Size, 
 
   if judge(standard, roll) returns judgement and judgement.verdict() != :redye {
     limit = limit_for(judgement.verdict(), booth.requirement.across_roll)
-    any_two_colors_have_a_difference(booth.scale, other, one)
     total = apart(booth, roll.readings[i], roll.readings[j])
-    prove total <= limit
     the_plain_distance_bounds_opposite_errors(booth.master, one, other)
     a_limit_bounds_the_plain_distance(errors, straight_distance(other, one), total, limit, unit)
   }
@@ -70,10 +68,6 @@ pub proof fn identical_readings_never_differ(
   claim if Light.new(lamp, weights) returns light and light.color_of(one) returns color {
     scale.difference(color, light.color_of(other))
       == Difference { total: 0, lightness: 0, red: 0, yellow: 0 }
-  }
-
-  if Light.new(lamp, weights) returns light and light.color_of(one) returns color {
-    any_two_colors_have_a_difference(scale, color, color)
   }
 }
 

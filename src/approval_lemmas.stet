@@ -1,11 +1,6 @@
 // Steps in the proofs of the laws. None of this runs.
 part of approval
 
-proof fn any_two_colors_have_a_difference(scale: Scale, reference: Color, sample: Color) {
-  claim scale.distance(reference, sample) returns _
-  claim scale.difference(reference, sample) returns _
-}
-
 proof fn the_plain_distance_bounds_opposite_errors(master: Color, one: Color, other: Color) {
   claim 0.0 <= opposite_errors(master, one, other) <= straight_distance(other, one) + 2e-8
   claim 0.0 <= straight_distance(other, one) <= 1e4

@@ -54,11 +54,7 @@ fn shares_of_white(lamp: Lamp, weight: Spectrum) -> List<F64> fails LampError {
 
   parts = List.filled_by(weight.values.size, i => lamp.power.values[i] * weight.values[i])
   var white = 0.0
-  for at, part in parts {
-    invariant identical(white, sum_of_products(lamp.power.values[..at], weight.values[..at]))
-
-    white += part
-  }
+  for part in parts { white += part }
 
   // CIELAB measures a color against the lamp's own white, so there has to be one to divide by.
   if white < F64.smallest_normal() or not white.is_finite() { fail :no_white(lamp.name) }
