@@ -73,15 +73,30 @@ Time grows with the square of the number of readings. Under three lamps, 3,000 t
 
 ## What's proved, and what's tested
 
-Proved, for every call that returns:
+The proofs run from the records that `Standard.new` and `Roll.new` are given to the `Judgement` that `judge` returns. They cover every call that returns, and allow for floating-point rounding.
+
+**The verdict.** Proved:
 - A roll is approved exactly when, under every lamp that the buyer requires, every reading is within the limit from the master and every two readings are within the limit across the roll. It's sent for redyeing exactly when one of those is beyond the widest limit that the buyer gave for it.
-- Errors never cancel out: no further reading, at the other edge or anywhere else, can improve a verdict.
-- Each failure has the lamp and the positions at which its difference was measured, and every reading that's over a limit is among the failures.
+- Opposite errors add up. If one reading is lighter than the master and another is darker, the roll gets a verdict short of a redye only if the sum of the two errors, counted in the formula's widest unit (see below), is within that verdict's limit across the roll. The same goes for red and green, and for yellow and blue. Nor can any further reading improve a verdict.
+- Each failure has the lamp and the positions at which its difference was measured, and every reading that's over a limit is among the failures. They come in the order of the buyer's lamps and then of the readings. Across the roll, each is against the first of the readings that are least like it.
+- The worst failure is, of those that decided the verdict, the first that's furthest over its approve limit.
 - Identical readings have zero difference, and a roll that's identical to the master is approved.
-- A roll is accepted exactly when it has readings, no position is read twice, and both edges and the middle are read at each distance.
 
-Those proofs take the size of a difference as the library works it out. Only tested:
-- That the colors, the differences and their directions are the right ones. They're checked against cases worked by hand, known CMC values and a second calculation in test/reference.py.
-- Reading the files, refusing tables whose wavelengths differ, the printed report and the exit codes.
+**Colors and differences.** Proved:
+- Each color is worked out by the CIELAB formula, from the supplied lamp of that name and the supplied color weights. The claim writes that formula out again, so it guards against a later slip. That it's the right formula is only tested.
+- A direction is the true change in L\*, a\* and b\*, sign included, to the nearest hundredth. Each part that isn't zero is named once, in the right word, largest first.
+- By `"cielab"`, a difference is the plain distance ΔE\*ab, to about a hundredth, and errs on the strict side.
+- CMC has a unit each for lightness, chroma and hue. A difference is at least the plain distance in the widest unit, and at most that in the narrowest, to about a hundredth. Each of the buyer's weights affects only its own unit, and neither affects hue. The unit of lightness is 0.51 to 2.33 times its weight, and that of chroma 0.63 to 5.51 times. The exact value of a CMC difference, and the size of the unit of hue, are only tested.
 
-That a color's coordinates are in range is checked at run time.
+**What gets a verdict.** Proved:
+- A roll is accepted exactly when it has readings, no position is read twice, and both edges and the middle are read at each distance. It's judged exactly when every reading has the master's wavelengths.
+- `Standard.new` accepts its tables exactly when each required lamp has one table, that table shares its wavelengths with the master and the weights, and it gives a white an X, Y and Z that a float can hold. Any ordinary lamp and weights that overlap do that (values up to 10¹², and both at least 10⁻⁹ at some wavelength).
+- A CSV header is accepted only if its wavelengths are evenly spaced, and the check for a lamp that a buyer names twice misses none.
+
+**Panics.** `Standard.new` and `judge` are proved never to panic, except at two range checks that the prover can't follow. Those are checked at run time, and no test has reached either, even with extreme tables:
+- In both, that CIELAB's cube root of a sample's X, Y or Z is from 0.13 to 1.3.
+- In `Standard.new`, that CMC's unit of hue is in range, which rests on a cosine.
+
+**Only tested:**
+- The exact numbers, against cases worked by hand, known CMC values and a second calculation in test/reference.py. That compares the exit code and every cell of the report on 1,000 runs, with both formulas and many buyers' weights, lamps and limits.
+- The rest of reading the files, the messages, the printed report and the exit codes, and that those parts never panic.
