@@ -44,6 +44,47 @@ test "each reading keeps its own position and values, in the file's order" (
   if spots.size > 0 { expect read_roll(text).readings == readings }
 }
 
+// The ranges are small, so that two files often have the same wavelengths.
+data Layout { first: First, step: Step, start: Start }
+type First = Int where 400 <= it <= 401
+type Step = Int where -1 <= it <= 2
+
+table Start  | text: Str {
+  plain      | ""
+  blank_line | "\r\n"
+  mark       | "\u{feff}"
+  both       | "\u{feff} "
+}
+
+// Returns a file that has a row for each of `labels`. It's invalid if the step isn't positive.
+fn Layout.file(self, heading: Str, labels: [Str], value: Fraction) -> Text {
+  header = "{@start.text}{heading},{@first},{@first + @step},{@first + 2 * @step}\n"
+  header + labels.map(label => "{label},{value},1,0\n").join("")
+}
+
+test "joined lamp files give each lamp as its own file did, or are refused" (
+  one: Layout,
+  other: Layout,
+  power: Fraction,
+) {
+  first = one.file("lamp", ["D65", "A"], 0.5)
+  second = other.file("lamp", ["shop"], power)
+  if one.step > 0 and (one.first, one.step) == (other.first, other.step) {
+    expect read_lamps(first + second) == read_lamps(first) + read_lamps(second)
+  } else {
+    expect read_lamps(first + second) fails
+  }
+}
+
+test "no other table takes a second header for one of its rows" (one: Layout, other: Layout) {
+  expect read_master(one.file("sample", [], 0.5) + other.file("sample", ["M-1"], 0.5)) fails
+  expect read_weights(one.file("weight", ["x", "y"], 0.5) + other.file("weight", ["z"], 0.5)) fails
+  expect read_roll(
+    one.file("meters,lane", ["0,left", "0,middle"], 0.5)
+      + other.file("meters,lane", ["0,right"], 0.5)
+  ) fails
+}
+
 test "a byte-order mark, CR LF, blank lines and spaces are accepted" {
   expect read_master("\u{feff}sample, 450, 550, 650\r\n\r\nM-1, 0.1, 0.2, 0.3\r\n")
     == bands(0.1, 0.2, 0.3)
