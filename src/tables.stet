@@ -18,9 +18,27 @@ pub TableError is Shown {
 }
 
 // Reads a row for each lamp, labeled in the column `lamp`.
+//
+// Files may be joined end to end. A later file's header would pass for a lamp, and the rows below
+// it are read at the first header's wavelengths, so it has to have the same ones.
 pub fn read_lamps(text: Str) -> List<Lamp> {
-  read_rows(text, ["lamp"]).map(row => Lamp { name: row.labels[0], power: row.spectrum })
+  var lamps = List<Lamp>()
+  for row in read_rows(text, ["lamp"]) {
+    name = row.labels[0]
+    if name.trim_prefix(byte_order_mark).trim() != "lamp" {
+      lamps.push(Lamp { name, power: row.spectrum })
+    } else if not row.repeats_wavelengths() {
+      fail problem_at(
+        row.line,
+        "a row labeled lamp is a header, and must have the first header's wavelengths",
+      )
+    }
+  }
+
+  lamps
 }
+
+const byte_order_mark = "\u{feff}"
 
 // Reads three rows, labeled x, y and z in the column `weight`.
 pub fn read_weights(text: Str) -> Weights {
@@ -57,6 +75,12 @@ fn Row.position(self) -> Position {
 fn Row.reflectance(self) -> Reflectance {
   Reflectance.of(@spectrum)
     else fail problem_at(@line, "a reflectance is above 2; write 18% as 0.18")
+}
+
+// Whether each value is the wavelength of its own column.
+fn Row.repeats_wavelengths(self) -> Bool {
+  @spectrum.values
+    == List.filled_by(@spectrum.values.size, i => F64(@spectrum.first + i * @spectrum.step))
 }
 
 fn read_rows(text: Str, label_names: [Str]) -> List<Row> {
