@@ -96,6 +96,14 @@ test "a lamp file that's joined on at other wavelengths gets no verdict" with sc
   })
 }
 
+test "an option that's given twice gets no verdict" with scenarios {
+  option = each("master", "lamps", "weights", "buyer")
+  with_tool(() => {
+    expect run_command("{arguments} --{option} {option}")
+      == CommandResult { exit_code: 2, stderr: "shade: --{option} was given twice (see --help)\n" }
+  })
+}
+
 test "a missing file or option gets no verdict" with scenarios {
   with_tool(() => {
     expect run_command(arguments.replace("roll", "lost"))
