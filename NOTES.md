@@ -24,4 +24,5 @@
 - A buyer must require at least one lamp, and may name each only once. Names must match exactly. An unknown field in the buyer's file is refused.
 - A required lamp must have exactly one table, and must give a white some X, Y and Z. Other lamps in the file only have to be well formed.
 - Lamp files may be joined end to end if they have the same wavelengths. Any row labeled `lamp` is taken for a header, so no lamp can have that name.
+- Each of the command's options may be given only once.
 - A distance along the roll is in meters, 0 or more, with at most three decimals. One distance is enough.

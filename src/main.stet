@@ -52,7 +52,7 @@ fn judge_files(options: Options) -> Judgement {
 }
 
 fn main() -> u8 {
-  options = cli.read<Options>("shade") catch e { return cli.report(e) }
+  options = cli.read<Options>("shade", reject_repeats: true) catch e { return cli.report(e) }
   judgement = judge_files(options) catch e {
     message: Text = "{e}"
     return io.report(no_verdict, "shade: {system.unquoted_line(message)}")
