@@ -86,7 +86,7 @@ The proofs run from the records that `Standard.new` and `Roll.new` are given to 
 - Each color is worked out by the CIELAB formula, from the supplied lamp of that name and the supplied color weights. The claim writes that formula out again, so it guards against a later slip. That it's the right formula is only tested.
 - A direction is the true change in L\*, a\* and b\*, sign included, to the nearest hundredth. Each part that isn't zero is named once, in the right word, largest first.
 - By `"cielab"`, a difference is the plain distance ΔE\*ab, to about a hundredth, and errs on the strict side.
-- CMC has a unit each for lightness, chroma and hue. A difference is at least the plain distance in the widest unit, and at most that (plus 0.001) in the narrowest, before it's rounded up. Each of the buyer's weights affects only its own unit, and neither affects hue. The unit of lightness is 0.51 to 2.33 times its weight, and that of chroma 0.63 to 5.51 times. The exact value of a CMC difference, and the size of the unit of hue, are only tested.
+- CMC has a unit each for lightness, chroma and hue. A difference is at least the plain distance in the widest unit, and at most that (plus 0.001) in the narrowest, before it's rounded up. Each of the buyer's weights affects only its own unit, and neither affects hue. The unit of lightness is 0.51 to 2.33 times its weight, that of chroma 0.63 to 5.51 times its weight, and that of hue 0.22 to 5.51. The exact value of a CMC difference is only tested.
 
 **What gets a verdict.** Proved:
 - A roll is accepted exactly when it has readings, no position is read twice, and both edges and the middle are read at each distance. It's judged exactly when every reading has the master's wavelengths.
@@ -95,7 +95,7 @@ The proofs run from the records that `Standard.new` and `Roll.new` are given to 
 
 **Panics.** `Standard.new` and `judge` are proved never to panic, except at two range checks that the prover can't follow. Those are checked at run time, and no test has reached either, even with extreme tables:
 - In both, that CIELAB's cube root of a sample's X, Y or Z is from 0.13 to 1.3.
-- In `Standard.new`, that CMC's unit of hue is in range, which rests on a cosine.
+- In `Standard.new`, that the cosine in CMC's unit of hue is from -1 to 1.
 
 **Only tested:**
 - The exact numbers, against cases worked by hand, known CMC values and a second calculation in test/reference.py. That compares the exit code and every cell of the report on 1,000 runs, with both formulas and many buyers' weights, lamps and limits.

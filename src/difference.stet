@@ -78,10 +78,12 @@ pub spec fn straight_distance(one: Color, other: Color) -> F64 {
 }
 
 pub fn Scale.new(formula: Formula, master: Color) -> Scale {
-  claim never panics except [hue_unit_out_of_range]
+  claim never panics except [cosine_out_of_range]
   claim if formula is :cielab {
     result.widest_unit() == 1.0 and result.narrowest_unit() == 1.0
   }
+
+  claim if formula is :cmc(weights) { result.has_cmc_sizes(weights) }
 
   match formula {
     :cielab => Scale { lightness: 1.0, chroma: 1.0, hue: 1.0 }
@@ -89,13 +91,16 @@ pub fn Scale.new(formula: Formula, master: Color) -> Scale {
   }
 }
 
-// The constants are those of ISO 105-J03.
+// Whether no unit is so wide that it hides an error, or so narrow that it makes one up.
+spec fn Scale.has_cmc_sizes(self, weights: CmcWeights) -> Bool {
+  0.51 * factor(weights.lightness) <= @lightness <= 2.33 * factor(weights.lightness)
+    and 0.63 * factor(weights.chroma) <= @chroma <= 5.51 * factor(weights.chroma)
+    and 0.22 <= @hue <= 5.51
+}
+
+// The constants here and in `hue_share` are those of ISO 105-J03.
 fn cmc_scale(weights: CmcWeights, master: Color) -> Scale {
-  // No unit is so wide that it hides an error, or so narrow that it makes one up. The last bound is
-  // only tested, since the prover can't follow a cosine.
-  claim 0.51 * factor(weights.lightness) <= result.lightness <= 2.33 * factor(weights.lightness)
-  claim 0.63 * factor(weights.chroma) <= result.chroma <= 5.51 * factor(weights.chroma)
-  tested claim 0.22 <= result.hue <= 5.51
+  claim result.has_cmc_sizes(weights)
 
   lightness = master.lightness
   chroma = chroma_of(master)
@@ -103,18 +108,30 @@ fn cmc_scale(weights: CmcWeights, master: Color) -> Scale {
 
   s_l = if lightness < 16.0 { 0.511 } else { 0.040975 * lightness / (1.0 + 0.01765 * lightness) }
   s_c = 0.0638 * chroma / (1.0 + 0.0131 * chroma) + 0.638
-  f = (chroma.powi(4) / (chroma.powi(4) + 1900.0)).sqrt()
-  t = if 164.0 <= hue <= 345.0 {
-    0.56 + (0.2 * (hue + 168.0).to_radians().cos()).abs()
-  } else {
-    0.36 + (0.4 * (hue + 35.0).to_radians().cos()).abs()
-  }
 
   Scale {
     lightness: factor(weights.lightness) * s_l,
     chroma: factor(weights.chroma) * s_c,
-    hue: Unit.of(s_c * (f * t + 1.0 - f)) else hue_unit_out_of_range(),
+    hue: s_c * hue_share(chroma, hue),
   }
+}
+
+// Returns the unit of hue as a share of the unweighted unit of chroma.
+fn hue_share(chroma: F64, hue: F64) -> F64 {
+  proved require 0.0 <= chroma <= 1500.0
+
+  claim never panics except [cosine_out_of_range]
+  claim 0.359 <= result <= 1.000001
+
+  f = (chroma.powi(4) / (chroma.powi(4) + 1900.0)).sqrt()
+  t = if 164.0 <= hue <= 345.0 {
+    0.56 + (0.2 * cosine(hue + 168.0)).abs()
+  } else {
+    0.36 + (0.4 * cosine(hue + 35.0)).abs()
+  }
+
+  proof blend_is_a_share(f, t)
+  f * t + 1.0 - f
 }
 
 // The prover can bound this for the largest weights too, unlike `F64(weight)`.
@@ -125,8 +142,14 @@ fn factor(weight: CmcWeight) -> F64 {
   F64(weight.units) / 100.0
 }
 
+fn cosine(degrees: F64) -> Cosine {
+  Cosine.of(degrees.to_radians().cos()) else cosine_out_of_range()
+}
+
+type Cosine = F64 where -1.0 <= it <= 1.0
+
 // The prover can't follow a cosine, so this is left to a check at run time.
-pub fn hue_unit_out_of_range() -> never { panic("a cosine is from -1 to 1") }
+pub fn cosine_out_of_range() -> never { panic("a cosine is from -1 to 1") }
 
 fn chroma_of(color: Color) -> F64 { (color.red * color.red + color.yellow * color.yellow).sqrt() }
 

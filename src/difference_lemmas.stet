@@ -1,5 +1,5 @@
-// Why a total lies between the plain distance in the widest unit and in the narrowest. The prover
-// follows the rounding of only a short formula, so each lemma takes one part. None of this runs.
+// Steps in the proofs of the bounds on a total and on its units. The prover follows the rounding of
+// only a short formula, so each lemma takes one part. None of this runs.
 part of difference
 
 // Whether `a` is at most `b`, give or take rounding.
@@ -104,4 +104,10 @@ proof fn rounding_keeps_the_bounds(
 
   claim straight <= (total + 1e-5) * wide * 1.000001
   claim (total - 0.01001) * narrow <= straight * 1.000001 + 0.001
+}
+
+proof fn blend_is_a_share(f: F64, t: F64) {
+  require 0.0 <= f <= 1.0000001, 0.36 <= t <= 0.77
+
+  claim 0.359 <= f * t + 1.0 - f <= 1.000001
 }

@@ -35,7 +35,7 @@ pub type Standard { pub readonly master: Reflectance, pub readonly booths: List<
 // Lamps that the buyer doesn't require are ignored.
 pub fn Standard.new(master: Reflectance, lamps: [Lamp], weights: Weights, buyer: Buyer) -> Standard
     fails StandardError | LampError {
-  claim never panics except [color.response_out_of_range, difference.hue_unit_out_of_range]
+  claim never panics except [color.response_out_of_range, difference.cosine_out_of_range]
   claim succeeds == every requirement in buyer.requirements {
     has_usable_lamp(lamps, requirement.lamp, weights, master)
   }
