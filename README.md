@@ -86,7 +86,8 @@ The proofs run from the records that `Standard.new` and `Roll.new` are given to 
 - Each color is worked out by the CIELAB formula, from the supplied lamp of that name and the supplied color weights. The claim writes that formula out again, so it guards against a later slip. That it's the right formula is only tested.
 - A direction is the true change in L\*, a\* and b\*, sign included, to the nearest hundredth. Each part that isn't zero is named once, in the right word, largest first.
 - By `"cielab"`, a difference is the plain distance ΔE\*ab, to about a hundredth, and errs on the strict side.
-- CMC has a unit each for lightness, chroma and hue. A difference is at least the plain distance in the widest unit, and at most that (plus 0.001) in the narrowest, before it's rounded up. Each of the buyer's weights affects only its own unit, and neither affects hue. The unit of lightness is 0.51 to 2.33 times its weight, that of chroma 0.63 to 5.51 times its weight, and that of hue 0.22 to 5.51. The exact value of a CMC difference is only tested.
+- CMC has a unit each for lightness, chroma and hue. A difference is at least the plain distance in the widest unit, and at most that (plus 0.001) in the narrowest, before it's rounded up. The unit of lightness is 0.51 to 2.33 times its weight, that of chroma 0.63 to 5.51 times its weight, and that of hue 0.22 to 5.51. The exact value of a CMC difference is only tested.
+- The buyer's weight for lightness has no effect on two colors of the same lightness, and likewise for chroma. So neither forgives an error that's only in hue.
 
 **What gets a verdict.** Proved:
 - A roll is accepted exactly when it has readings, no position is read twice, and both edges and the middle are read at each distance. It's judged exactly when every reading has the master's wavelengths.

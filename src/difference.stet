@@ -250,11 +250,33 @@ fn round_to_nearest(change: F64) -> Amount {
   Amount.units((change * 100.0).round().to_int() else panic("coordinates have a range"))
 }
 
-// A buyer's weight forgives only its own kind of error, and neither forgives an error in hue.
+// A buyer's weight changes only its own unit, and neither changes the unit of hue.
 pub proof fn each_weight_has_its_own_unit(one: CmcWeights, other: CmcWeights, master: Color) {
   claim if Scale.new(:cmc(one), master) returns a and Scale.new(:cmc(other), master) returns b {
     a.hue == b.hue
       and (one.lightness != other.lightness or a.lightness == b.lightness)
       and (one.chroma != other.chroma or a.chroma == b.chroma)
+  }
+}
+
+// A weight forgives only its own kind of error, so it has no effect on two colors that have none of
+// that kind. If they differ only in hue, neither weight has.
+pub proof fn each_weight_forgives_only_its_own_error(
+  one: CmcWeights,
+  other: CmcWeights,
+  master: Color,
+  reference: Color,
+  sample: Color,
+) {
+  require one.lightness == other.lightness or sample.lightness == reference.lightness
+  require one.chroma == other.chroma or chroma_of(sample) == chroma_of(reference)
+
+  claim if Scale.new(:cmc(one), master) returns a and Scale.new(:cmc(other), master) returns b {
+    a.distance(reference, sample) == b.distance(reference, sample)
+  }
+
+  if Scale.new(:cmc(one), master) returns a and Scale.new(:cmc(other), master) returns b {
+    each_weight_has_its_own_unit(one, other, master)
+    an_idle_unit_has_no_effect(a, b, reference, sample)
   }
 }

@@ -111,3 +111,22 @@ proof fn blend_is_a_share(f: F64, t: F64) {
 
   claim 0.359 <= f * t + 1.0 - f <= 1.000001
 }
+
+proof fn an_idle_unit_has_no_effect(a: Scale, b: Scale, reference: Color, sample: Color) {
+  require a.hue == b.hue
+  require a.lightness == b.lightness or sample.lightness == reference.lightness
+  require a.chroma == b.chroma or chroma_of(sample) == chroma_of(reference)
+
+  claim a.distance(reference, sample) == b.distance(reference, sample)
+
+  same_quotient(sample.lightness, reference.lightness, a.lightness, b.lightness)
+  same_quotient(chroma_of(sample), chroma_of(reference), a.chroma, b.chroma)
+  prove identical(a.hue, b.hue)
+  prove identical(a.unrounded_distance(reference, sample), b.unrounded_distance(reference, sample))
+}
+
+proof fn same_quotient(one: F64, other: F64, a: Unit, b: Unit) {
+  require one.abs() <= 1500.0, other.abs() <= 1500.0, a == b or one == other
+
+  claim identical((one - other) / a, (one - other) / b)
+}
