@@ -73,7 +73,7 @@ Time grows with the square of the number of readings. Under three lamps, 3,000 t
 
 ## What's proved, and what's tested
 
-The proofs run from the records that `Standard.new` and `Roll.new` are given to the `Judgement` that `judge` returns. They cover every call that returns, and allow for floating-point rounding.
+The proofs run from the records that `Standard.new` and `Roll.new` are given to the `Judgement` that `judge` returns. That those records match the files is only tested. The proofs cover every call that returns, and allow for floating-point rounding.
 
 **The verdict.** Proved:
 - A roll is approved exactly when, under every lamp that the buyer requires, every reading is within the limit from the master and every two readings are within the limit across the roll. It's sent for redyeing exactly when one of those is beyond the widest limit that the buyer gave for it.
