@@ -120,3 +120,74 @@ test "a report that's lost doesn't count as an approval" with scenarios {
     expect process.wait_for_exit(1m) == 2
   })
 }
+
+// The tests below start from the files in example/.
+const examples = embed "../example/"
+
+fn example(name: Str) -> Text {
+  (_, bytes) = examples.first_where(((file, _)) => file == name) else panic("that's an example")
+  bytes.utf8_lossy()
+}
+
+fn with_example(roll: Str, scene: fn()) {
+  with_tool(() => {
+    write_file("roll", example(roll))
+    for name in ["master", "lamps", "weights"] { write_file(name, example("{name}.csv")) }
+    write_file("buyer", example("buyer.json"))
+    scene()
+  })
+}
+
+fn refusal(message: Str) -> CommandResult {
+  CommandResult { exit_code: 2, stderr: "shade: {message}\n" }
+}
+
+// Returns a header labeled `nm`, with as many wavelengths as the examples have.
+fn pasted_header(first: Int) -> Text {
+  "nm," + List.filled_by(31, i => "{first + 10 * i}").join(",") + "\n"
+}
+
+test "a lamp that's pasted in with a header at other wavelengths gets no verdict" with scenarios {
+  // This is the same lamp, listed from 410 to 710 nm.
+  lamps = example("lamps.csv").replace("showroom,4.14,", pasted_header(410) + "showroom,")
+  with_example("roll-showroom.csv", () => {
+    write_file("lamps", "{lamps.trim_end()},0\n")
+    expect run_command(arguments) == refusal(
+      "lamps: line 4: this row is a header, and must have the first header's wavelengths"
+    )
+  })
+}
+
+test "headers at the same wavelengths are skipped, and a row of equal values isn't" with scenarios {
+  header = pasted_header(400)
+  lamps = example("lamps.csv").replace("showroom", header + "showroom")
+  even = `{"lamp": "even", "from_master": {"approve": 1.0}, "across_roll": {"approve": 0.8}}`
+  with_example("roll-showroom.csv", () => {
+    write_file("lamps", lamps + header + "even" + ",500".repeat(31))
+    write_file("buyer", example("buyer.json").replace("]", ", {even}]"))
+    expect run_command(arguments) == CommandResult {
+      exit_code: 4,
+      stdout: """
+        Verdict: redye
+        Worst: 0 m right against master under showroom is 1.19 redder, 1.13 yellower, 0.58 lighter
+
+        Largest differences
+        lamp      from master  across roll
+        daylight         0.01         0.02
+        halogen          1.10         0.07
+        showroom         1.58         0.10
+        even             0.23         0.01
+
+        Failures
+        lamp      position    against  difference  limits     verdict         direction
+        halogen   0 m left    master         1.03  1.00/1.50  separate rooms  0.60 redder, 0.11 bluer, 0.02 darker
+        halogen   0 m middle  master         1.06  1.00/1.50  separate rooms  0.61 redder, 0.12 bluer, 0.02 darker
+        halogen   0 m right   master         1.10  1.00/1.50  separate rooms  0.64 redder, 0.12 bluer, 0.02 darker
+        showroom  0 m left    master         1.49  1.00/1.50  separate rooms  1.12 redder, 1.05 yellower, 0.55 lighter
+        showroom  0 m middle  master         1.53  1.00/1.50  redye           1.15 redder, 1.09 yellower, 0.57 lighter
+        showroom  0 m right   master         1.58  1.00/1.50  redye           1.19 redder, 1.13 yellower, 0.58 lighter
+
+        """,
+    }
+  })
+}
