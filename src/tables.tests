@@ -76,6 +76,52 @@ test "joined lamp files give each lamp as its own file did, or are refused" (
   }
 }
 
+// Evenly spaced wavelengths from 300 nm up, which may be listed backward.
+data Scan { lowest: Lowest, step: ScanStep, is_backward: Bool }
+type Lowest = Int where 300 <= it <= 900
+type ScanStep = Int where 1 <= it <= 100
+
+fn Scan.cells(self) -> Text {
+  cells = List.filled_by(4, i => "{@lowest + i * @step}")
+  (if @is_backward { cells.reversed() } else { cells }).join(",")
+}
+
+test "whatever a pasted header's label, no lamp is read at another's wavelengths" (
+  one: Scan,
+  other: Scan,
+) {
+  top = Scan { ..one, is_backward: false }
+  pasted = each(top, one, other, Scan { ..top, step: other.step })
+  label = each("nm", "Lamp", "wavelength (nm)", "", "D65", "\u{feff}nm")
+  first = "lamp,{top.cells()}\nD65,1,2,3,4\n"
+  joined = "{first}{label},{pasted.cells()}\nshop,4,3,2,1\n"
+  if pasted == top {
+    expect read_lamps(joined) == read_lamps("{first}shop,4,3,2,1\n")
+  } else {
+    expect read_lamps(joined) fails TableError { line: some(3), .. }
+  }
+}
+
+test "a row that only resembles a header is a lamp" {
+  cells = each(
+    "500,500,500,500",
+    "299,300,301,302",
+    "302,301,300,299",
+    "400.5,410.5,420.5,430.5",
+    "400,400.5,401,401.5",
+    "401,410,420,430",
+    "400,410,420,431",
+    "400,410,400,410",
+    "400,400,410,420",
+  )
+  expect read_lamps("lamp,400,410,420,430\nnm,{cells}").map(lamp => lamp.name) == ["nm"]
+}
+
+test "a header's wavelengths count by their values, however they're written" {
+  expect read_lamps("lamp,400,410,420\nnm,400.0,4.1e2, 420").is_empty()
+  expect read_lamps("lamp,400,410,420\nnm,410.0,4.2e2, 430") fails TableError { line: some(2), .. }
+}
+
 test "no other table takes a second header for one of its rows" (one: Layout, other: Layout) {
   expect read_master(one.file("sample", [], 0.5) + other.file("sample", ["M-1"], 0.5)) fails
   expect read_weights(one.file("weight", ["x", "y"], 0.5) + other.file("weight", ["z"], 0.5)) fails
