@@ -28,6 +28,6 @@
 - Nothing is interpolated, and no range of wavelengths is demanded: the supplied tables say what counts as visible.
 - A buyer must require at least one lamp, and may name each only once. Names must match exactly. An unknown field in the buyer's file is refused.
 - A required lamp must have exactly one table, and must give a white some X, Y and Z. Other lamps in the file only have to be well formed.
-- Lamp files may be joined end to end if they have the same wavelengths. Any row labeled `lamp` is taken for a header, so no lamp can have that name.
+- The lamp file's first header must be labeled `lamp`. Only a later one may have another label.
 - Each of the command's options may be given only once.
 - A distance along the roll is in meters, 0 or more, with at most three decimals.

@@ -41,6 +41,10 @@ Each CSV file has a row for each spectrum: its labels, and then a column for eac
 | `--lamps` | `lamp,400,410,…` | one for each lamp, of power on any scale |
 | `--weights` | `weight,400,410,…` | `x`, `y` and `z`: the observer's color matching functions, with no lamp multiplied in |
 
+Lamp files may be pasted end to end. A later row is a header if it's labeled `lamp`, or if its values are whole numbers, all 300 or more, that rise or fall in equal steps. A row of equal values is a lamp. A header with the first header's wavelengths is skipped, and any other is refused, naming its line.
+
+That rule has a limit. A header with another label still passes for a lamp if its wavelengths go below 300 nm, aren't whole or aren't evenly spaced. The lamps below it are then read at the first header's wavelengths, as is any lamp that's pasted in with no header. And a real lamp that fits the rule is taken for a header, so rename it, or put its power on another scale.
+
 `--buyer` is JSON, as in [example/buyer.json](example/buyer.json). Its `formula` is CMC(l:c), as there, or `"cielab"` for the plain ΔE\*ab. Each required lamp has a tolerance `from_master` and one `across_roll`. A tolerance has an `approve` limit, and may have a wider one for `separate_rooms`.
 
 The files in example/ are only for trying it out. The carpets and the showroom lamp are made up. The other tables follow D65, A and the 10° observer, but aren't certified copies.

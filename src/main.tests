@@ -90,7 +90,7 @@ test "bad input gets a message and no verdict" with scenarios {
 test "a lamp file that's joined on at other wavelengths gets no verdict" with scenarios {
   with_tool(() => {
     write_file("lamps", "lamp,450,550,650\nD65,1,1,1\n" + "lamp,400,500,600\nshop,1,2,3\n")
-    problem = "a row labeled lamp is a header, and must have the first header's wavelengths"
+    problem = "this row is a header, and must have the first header's wavelengths"
     expect run_command(arguments)
       == CommandResult { exit_code: 2, stderr: "shade: lamps: line 3: {problem}\n" }
   })

@@ -24,13 +24,12 @@ pub TableError is Shown {
 pub fn read_lamps(text: Str) -> List<Lamp> {
   var lamps = List<Lamp>()
   for row in read_rows(text, ["lamp"]) {
-    name = row.labels[0]
-    if name.trim_prefix(byte_order_mark).trim() != "lamp" {
-      lamps.push(Lamp { name, power: row.spectrum })
+    if not row.is_lamp_header() {
+      lamps.push(Lamp { name: row.labels[0], power: row.spectrum })
     } else if not row.repeats_wavelengths() {
       fail problem_at(
         row.line,
-        "a row labeled lamp is a header, and must have the first header's wavelengths",
+        "this row is a header, and must have the first header's wavelengths",
       )
     }
   }
@@ -38,7 +37,24 @@ pub fn read_lamps(text: Str) -> List<Lamp> {
   lamps
 }
 
+fn Row.is_lamp_header(self) -> Bool {
+  @labels[0].trim_prefix(byte_order_mark).trim() == "lamp"
+    or look_like_wavelengths(@spectrum.values)
+}
+
 const byte_order_mark = "\u{feff}"
+
+// Whether these are whole numbers, all 300 or more, that rise or fall in equal steps. Equal values
+// don't count, since they're a lamp of even power.
+fn look_like_wavelengths(values: [Level]) -> Bool {
+  [first, second, ..] = values else return false
+  step = second - first
+  for i in 1..values.size {
+    if values[i] - values[i - 1] != step { return false }
+  }
+
+  step != 0.0 and values.all(value => value >= 300.0 and value == value.floor())
+}
 
 // Reads three rows, labeled x, y and z in the column `weight`.
 pub fn read_weights(text: Str) -> Weights {
