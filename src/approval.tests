@@ -151,7 +151,7 @@ test "the worst failure is the one that's furthest over its approve limit" {
 }
 
 test "a reading at other wavelengths is refused" {
-  roll = roll_of([gray(50.0), gray(50.0), Spectrum { ..gray(50.0), step: 10 }])
+  roll = roll_of([gray(50.0), gray(50.0), Spectrum { ..gray(50.0), step: 9 }])
   expect judge(both_lamps(), roll) fails OtherWavelengths {
     position: Position { lane: :right, .. },
   }

@@ -1,5 +1,5 @@
-// A world for tests in which the observer is color-blind and each of two lamps lights one
-// wavelength. So every sample is a gray, and its lightness under each lamp can be chosen freely.
+// A world for tests in which the observer is color-blind and each of two lamps lights one band.
+// So every sample is a gray, and its lightness under each lamp can be chosen freely.
 import ./buyer { Buyer, Requirement, Tolerance }
 import ./color { Lamp, Weights }
 import ./roll { Lane, Meters, Position, Reading, Roll }

@@ -11,16 +11,30 @@ const buyer_terms = """
   }]}
   """
 
+// Returns 36 wavelengths, 10 nm apart.
+fn wavelengths(first: Int = 400) -> Text { List.filled_by(36, i => "{first + 10 * i}").join(",") }
+
+// Spreads each of three values across a third of those wavelengths.
+fn bands(values: Str) -> Text {
+  values.split(',').map(value => List.filled(12, Text(value)).join(",")).join(",")
+}
+
+// Returns a file with a row for each label and its three values.
+fn sheet(heading: Str, rows: [(Str, Str)], first: Int = 400) -> Text {
+  lines = rows.map(((label, values)) => "{label},{bands(values)}\n")
+  "{heading},{wavelengths(first)}\n" + lines.join("")
+}
+
 // Returns a roll that has the same reflectance in every lane.
-fn even_roll(values: Str) -> Text {
-  "meters,lane,450,550,650\n0,left,{values}\n0,middle,{values}\n0,right,{values}\n"
+fn even_roll(values: Str, first: Int = 400) -> Text {
+  sheet("meters,lane", [("0,left", values), ("0,middle", values), ("0,right", values)], first)
 }
 
 fn with_tool(scene: fn()) {
   scenarios.run(main, autostart: false, () => {
-    write_file("master", "sample,450,550,650\nM-1,0.125,0.125,0.125")
-    write_file("lamps", "lamp,450,550,650\nshop,1,2,3")
-    write_file("weights", "weight,450,550,650\nx,0,0,1\ny,0,1,0\nz,1,0,0")
+    write_file("master", sheet("sample", [("M-1", "0.125,0.125,0.125")]))
+    write_file("lamps", sheet("lamp", [("shop", "1,2,3")]))
+    write_file("weights", sheet("weight", [("x", "0,0,1"), ("y", "0,1,0"), ("z", "1,0,0")]))
     write_file("buyer", buyer_terms)
     write_file("roll", even_roll("0.125,0.125,0.125"))
     scene()
@@ -53,28 +67,40 @@ test "each verdict has its own exit code" with scenarios {
 
 test "bad input gets a message and no verdict" with scenarios {
   (file, text, message) = each(
-    ("roll", "meters,lane,450,550,650\n0,left,0,0,0", "roll: there's no reading at 0 m middle"),
+    ("roll", sheet("meters,lane", [("0,left", "0,0,0")]), "roll: there's no reading at 0 m middle"),
     (
       "roll",
-      "meters,lane,1,2\n0,left,0,0\n0,middle,0,0\n0,right,0,0",
+      even_roll("0,0,0", first: 390),
       "the reading at 0 m left and the master have different wavelengths",
     ),
     (
       "master",
-      "sample,450,550,650\nM-1,12.5,12.5,12.5",
+      sheet("sample", [("M-1", "12.5,12.5,12.5")]),
       "master: line 2: a reflectance is above 2; write 18% as 0.18",
     ),
-    ("master", "sample,450,550\nM-1,0,0", "the master and the lamps have different wavelengths"),
-    ("lamps", "lamp,450,550,650\nD65,1,1,1", "the buyer requires lamp shop, which has no table"),
+    (
+      "master",
+      "sample,{wavelengths()},760\nM-1,{bands("0,0,0")},0",
+      "the master and the lamps have different wavelengths",
+    ),
     (
       "lamps",
-      "lamp,450,550\nshop,1,1",
+      sheet("lamp", [("D65", "1,1,1")]),
+      "the buyer requires lamp shop, which has no table",
+    ),
+    (
+      "lamps",
+      "lamp,{wavelengths()},760\nshop,{bands("1,1,1")},1",
       "lamp shop and the color weights have different wavelengths",
     ),
-    ("lamps", "lamp,450,550,650\nshop,1,1,1\nshop,1,2,3", "lamp shop has more than one table"),
     (
       "lamps",
-      "lamp,450,550,650\nshop,0,1,1",
+      sheet("lamp", [("shop", "1,1,1"), ("shop", "1,2,3")]),
+      "lamp shop has more than one table",
+    ),
+    (
+      "lamps",
+      sheet("lamp", [("shop", "0,1,1")]),
       "under lamp shop, a white's X, Y or Z is zero or out of range",
     ),
     ("weights", "", "weights: the file is empty"),
@@ -89,7 +115,7 @@ test "bad input gets a message and no verdict" with scenarios {
 
 test "a lamp file that's joined on at other wavelengths gets no verdict" with scenarios {
   with_tool(() => {
-    write_file("lamps", "lamp,450,550,650\nD65,1,1,1\n" + "lamp,400,500,600\nshop,1,2,3\n")
+    write_file("lamps", sheet("lamp", [("D65", "1,1,1")]) + sheet("lamp", [("shop", "1,2,3")], 390))
     problem = "this row is a header, and must have the first header's wavelengths"
     expect run_command(arguments)
       == CommandResult { exit_code: 2, stderr: "shade: lamps: line 3: {problem}\n" }

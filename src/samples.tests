@@ -1,10 +1,12 @@
-// A small world for tests, which has three wavelengths. The observer sees one as Z, one as Y and
-// one as X, so a color can be worked out by hand.
+// A small world for tests, in which a spectrum is flat across each of three equally wide bands. The
+// observer sees one as Z, one as Y and one as X, so a color can be worked out by hand.
 import ./color { Lamp, Weights }
 import ./spectrum { Level, Spectrum }
 
+// The wavelengths are 400 to 750 nm, and each band has twelve.
 pub fn bands(blue: Level, green: Level, red: Level) -> Spectrum {
-  Spectrum { first: 450, step: 100, values: [blue, green, red] }
+  values = [blue, green, red].flat_map(level => List.filled(12, level))
+  Spectrum { first: 400, step: 10, values }
 }
 
 pub fn even_lamp() -> Lamp { Lamp { name: "even", power: bands(1.0, 1.0, 1.0) } }

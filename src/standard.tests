@@ -49,7 +49,7 @@ test "a lamp's name has to match exactly" {
 }
 
 test "a master at other wavelengths is refused" {
-  master = Spectrum { ..gray(), first: 400 }
+  master = Spectrum { ..gray(), first: 390 }
   expect Standard.new(
     master,
     [even_lamp()],

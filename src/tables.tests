@@ -1,4 +1,6 @@
-import ./samples { band_weights, bands }
+fn columns(a: Level, b: Level, c: Level) -> Spectrum {
+  Spectrum { first: 450, step: 100, values: [a, b, c] }
+}
 
 const roll_text = """
   meters,lane,450,550,650
@@ -14,14 +16,15 @@ fn roll_problem(text: Str) -> Text {
 
 test "each kind of table is read" {
   expect read_lamps("lamp,450,550,650\nD65,1,2,3\n\"shop, warm\",4,5,6e1\n") == [
-    Lamp { name: "D65", power: bands(1.0, 2.0, 3.0) },
-    Lamp { name: "shop, warm", power: bands(4.0, 5.0, 60.0) },
+    Lamp { name: "D65", power: columns(1.0, 2.0, 3.0) },
+    Lamp { name: "shop, warm", power: columns(4.0, 5.0, 60.0) },
   ]
-  expect read_weights("weight,450,550,650\nz,1,0,0\nx,0,0,1\ny,0,1,0") == band_weights()
-  expect read_master("sample,450,550,650\nM-1,0.1,0.2,0.3") == bands(0.1, 0.2, 0.3)
+  expect read_weights("weight,450,550,650\nz,1,0,0\nx,0,0,1\ny,0,1,0")
+    == Weights { x: columns(0.0, 0.0, 1.0), y: columns(0.0, 1.0, 0.0), z: columns(1.0, 0.0, 0.0) }
+  expect read_master("sample,450,550,650\nM-1,0.1,0.2,0.3") == columns(0.1, 0.2, 0.3)
   expect read_roll(roll_text).readings[2] == Reading {
     position: Position { meters: 2.5, lane: :right },
-    reflectance: bands(0.3, 0.4, 1.5),
+    reflectance: columns(0.3, 0.4, 1.5),
   }
 }
 
@@ -36,7 +39,7 @@ test "each reading keeps its own position and values, in the file's order" (
     for millimeters, across in spots {
       [blue, green, red] = across[Int(lane)]
       position = Position { meters: Length.units(millimeters), lane }
-      readings.push(Reading { position, reflectance: bands(blue, green, red) })
+      readings.push(Reading { position, reflectance: columns(blue, green, red) })
       text.add("\n{position.meters},{lane.name},{blue},{green},{red}")
     }
   }
@@ -133,7 +136,7 @@ test "no other table takes a second header for one of its rows" (one: Layout, ot
 
 test "a byte-order mark, CR LF, blank lines and spaces are accepted" {
   expect read_master("\u{feff}sample, 450, 550, 650\r\n\r\nM-1, 0.1, 0.2, 0.3\r\n")
-    == bands(0.1, 0.2, 0.3)
+    == columns(0.1, 0.2, 0.3)
 }
 
 test "a fault in a roll's table is described" {
