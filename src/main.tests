@@ -1,5 +1,5 @@
 // These tests run the real main on a simulated machine.
-import server/scenarios { CommandResult, run_command, start_command, write_file }
+import server/scenarios { CommandResult, read_file, run_command, start_command, write_file }
 
 const arguments = "roll --master master --lamps lamps --weights weights --buyer buyer"
 
@@ -215,5 +215,38 @@ test "headers at the same wavelengths are skipped, and a row of equal values isn
 
         """,
     }
+  })
+}
+
+const table_files = ["roll", "master", "lamps", "weights"]
+
+// Cuts a table's 31 wavelengths, 400 to 700 nm, down to those that `is_kept` accepts.
+fn cut_columns(file: Str, is_kept: fn(Int) -> Bool) {
+  var text = ""
+  for line in (read_file(file) else panic("the table was written")).lines() {
+    cells = line.split(',').list()
+    labels = cells.size - 31
+    text.add(cells[..labels].join(","))
+    for i, cell in cells[labels..] {
+      if is_kept(400 + 10 * i) { text.add(",{cell}") }
+    }
+
+    text.add("\n")
+  }
+
+  write_file(file, text)
+}
+
+test "tables that are cut to 400 and 410 nm get no verdict" with scenarios {
+  with_example("roll-showroom.csv", () => {
+    for file in table_files { cut_columns(file, nanometers => nanometers <= 410) }
+    expect run_command(arguments) == refusal("the master must cover 400 to 700 nm")
+  })
+}
+
+test "tables that have lost every second column get no verdict" with scenarios {
+  with_example("roll-showroom.csv", () => {
+    for file in table_files { cut_columns(file, nanometers => nanometers % 20 == 0) }
+    expect run_command(arguments) == refusal("the master must go in steps of at most 10 nm")
   })
 }
