@@ -82,6 +82,13 @@ pub fn judge(standard: Standard, roll: Roll) -> Judgement fails OtherWavelengths
   claim succeeds
     == every reading in readings { reading.reflectance.has_wavelengths_of(standard.master) }
 
+  // No verdict rests on a master, a lamp or a reading that leaves out visible light.
+  claim if succeeds {
+    standard.master.covers_visible_light()
+      and (every booth in booths { booth.light.lamp.power.covers_visible_light() })
+      and every reading in readings { reading.reflectance.covers_visible_light() }
+  }
+
   // The verdict is the best one whose limits the whole roll meets under every required lamp.
   claim if succeeds {
     (result.verdict() == :approve) == every booth in booths {

@@ -25,3 +25,19 @@ pub fn Spectrum.has_wavelengths_of(self, other: Spectrum) -> Bool {
 
   @first == other.first and @step == other.step and @values.size == other.values.size
 }
+
+// Whether this has enough of the spectrum for a verdict to rest on.
+pub spec fn Spectrum.covers_visible_light(self) -> Bool {
+  @first <= 400 and @first + (@values.size - 1) * @step >= 700 and @step <= 10
+}
+
+// No color of light can hide from such a table, since one of its wavelengths is within 5 nm.
+pub proof fn no_visible_light_is_missed(spectrum: Spectrum, light: Int) {
+  require spectrum.covers_visible_light(), 400 <= light <= 700
+
+  claim any i in 0..spectrum.values.size { (spectrum.first + i * spectrum.step - light).abs() <= 5 }
+
+  spec nearest = (light - spectrum.first + spectrum.step / 2) / spectrum.step
+  prove 0 <= nearest < spectrum.values.size
+  prove (spectrum.first + nearest * spectrum.step - light).abs() <= 5
+}

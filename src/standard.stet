@@ -29,6 +29,7 @@ pub type Booth {
 // One Standard can judge any number of rolls.
 pub type Standard { pub readonly master: Reflectance, pub readonly booths: List<Booth> }
   claim @booths.size > 0
+  claim @master.covers_visible_light()
   claim every booth in @booths { @master.has_wavelengths_of(booth.light.lamp.power) }
   claim every booth in @booths { identical(booth.master, booth.light.cielab(@master)) }
 
@@ -55,7 +56,13 @@ pub fn Standard.new(master: Reflectance, lamps: [Lamp], weights: Weights, buyer:
     }
   }
 
-  // Each booth sees by these color weights.
+  // Each booth sees by these color weights, which leave out no visible light.
+  claim if succeeds {
+    weights.x.covers_visible_light()
+      and weights.y.covers_visible_light()
+      and weights.z.covers_visible_light()
+  }
+
   claim if succeeds {
     every booth in result.booths { booth.light.has_weights(weights) }
   }
