@@ -5,7 +5,6 @@
 - **What are the "color weights"?** They're taken to be the observer's x, y and z weights at each wavelength. The other reading, the weights of lightness and chroma in a difference, is supplied too, in the buyer's formula.
 - **Which readings are compared "across the roll"?** Every two, and not just those at the same distance along it, since any two parts of a roll can meet at a seam once it's cut.
 - **Must a roll be read along its whole length?** Its length isn't supplied, so one distance is enough, and a file that's cut short can still get a verdict. roll-edges.csv is approved if its last three rows are lost. The alternative is to supply the length, and the widest gap allowed between readings.
-- **Must the tables cover all visible light?** Here they needn't. If all four are cut down to 400 and 410 nm, roll-showroom.csv is approved. The alternative is to demand a range, such as 400 to 700 nm.
 - **Can readings arrive in percent?** They're caught only by a value above 2. If the master and the roll are a black that returns at most 2% at every wavelength, they're judged a hundred times too bright, and a good roll can be sent for redyeing. The alternative is for each file to state its unit.
 - **Does any buyer use a CMC chroma weight below 1?** On a gray, CMC counts opposite tints at two edges as a difference in hue, which that weight doesn't tighten. At 0.5, edges that are 0.3 redder and 0.3 greener are each 0.95 from the master, and only 0.95 from each other. The alternative is to refuse such weights.
 - **Will other projects use the library?** Only modules in this one can. `stet add` would need it laid out as a package, with the command in a folder of its own.
@@ -17,6 +16,7 @@
 4. Identical readings always have zero difference.
 5. A roll that keeps within the buyer's limits is never sent for redyeing.
 6. Missing or mismatched data gets no verdict: not a missing lamp, an unread edge or a table at other wavelengths.
+7. No roll gets a verdict from tables that leave out part of 400 to 700 nm, or have steps over 10 nm.
 
 ## Other rules
 - A difference is rounded up to a hundredth, after anything under half a millionth is dropped as arithmetic noise. One that equals its limit passes. Limits have at most two decimals.
@@ -25,7 +25,7 @@
 - The "Worst" line is the failure that's furthest over its approve limit, among those that decided the verdict. A tie goes to the first listed.
 - Failures are listed by the buyer's order of lamps, with those against the master first, and then in the order of the roll's file.
 - A reflectance must be from 0 to 2. That leaves room for fluorescent dyes, and refuses readings in percent, except those of a very deep black. No table may have a negative value.
-- Nothing is interpolated, and no range of wavelengths is demanded: the supplied tables say what counts as visible.
+- Nothing is interpolated. Wavelengths outside 400 to 700 nm count like any others.
 - A buyer must require at least one lamp, and may name each only once. Names must match exactly. An unknown field in the buyer's file is refused.
 - A required lamp must have exactly one table, and must give a white some X, Y and Z. Other lamps in the file only have to be well formed.
 - The lamp file's first header must be labeled `lamp`. Only a later one may have another label.

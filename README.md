@@ -32,7 +32,7 @@ The exit code is 0 to approve, 3 for separate rooms, 4 to redye, and 2 if there'
 
 ## The files
 
-Each CSV file has a row for each spectrum: its labels, and then a column for each wavelength in nanometers. All four need the same evenly spaced wavelengths.
+Each CSV file has a row for each spectrum: its labels, and then a column for each wavelength in nanometers. All four need the same evenly spaced wavelengths, which must begin at or below 400 nm, end at or above 700 nm, and go in steps of at most 10 nm.
 
 | File | Header | Rows |
 |-|-|-|
@@ -95,7 +95,8 @@ The proofs run from the records that `Standard.new` and `Roll.new` are given to 
 
 **What gets a verdict.** Proved:
 - A roll is accepted exactly when it has readings, no position is read twice, and both edges and the middle are read at each distance. It's judged exactly when every reading has the master's wavelengths.
-- `Standard.new` accepts its tables exactly when each required lamp has one table, that table shares its wavelengths with the master and the weights, and it gives a white an X, Y and Z that a float can hold. Any ordinary lamp and weights that overlap do that (values up to 10¹², and both at least 10⁻⁹ at some wavelength).
+- No verdict rests on a master, a required lamp, a color weight or a reading that leaves out part of 400 to 700 nm, or has steps over 10 nm. So every wavelength in that range is within 5 nm of one in the tables.
+- `Standard.new` accepts its tables exactly when the master has that range and step, each required lamp has one table, that table shares its wavelengths with the master and the weights, and it gives a white an X, Y and Z that a float can hold. Any ordinary lamp and weights that overlap do that (values up to 10¹², and both at least 10⁻⁹ at some wavelength).
 - A CSV header is accepted only if its wavelengths are evenly spaced, and the check for a lamp that a buyer names twice misses none.
 
 **Panics.** `Standard.new` and `judge` are proved never to panic, except at two range checks that the prover can't follow. Those are checked at run time, and no test has reached either, even with extreme tables:

@@ -5,7 +5,7 @@ import ./buyer { Tolerance, Verdict }
 import ./color { Color, Coordinate, Lamp, Light, Weights }
 import ./difference { Amount, Difference, Scale, Unit, straight_distance }
 import ./roll { Position, Reading, Roll }
-import ./spectrum { Reflectance }
+import ./spectrum { CoverageError, Reflectance }
 import ./standard { Booth, Standard }
 
 // What a reading was compared with.
@@ -74,7 +74,7 @@ pub OtherWavelengths is Shown {
   }
 }
 
-pub fn judge(standard: Standard, roll: Roll) -> Judgement fails OtherWavelengths {
+pub fn judge(standard: Standard, roll: Roll) -> Judgement fails OtherWavelengths | CoverageError {
   spec booths = standard.booths
   spec readings = roll.readings
 
@@ -129,6 +129,7 @@ pub fn judge(standard: Standard, roll: Roll) -> Judgement fails OtherWavelengths
   claim if succeeds { is_in_order(result.comparisons, booths, readings) }
 
   for reading in roll.readings {
+    reading.reflectance.check_coverage("each reading of the roll")
     if not reading.reflectance.has_wavelengths_of(standard.master) {
       fail OtherWavelengths { position: reading.position }
     }

@@ -250,3 +250,22 @@ test "tables that have lost every second column get no verdict" with scenarios {
     expect run_command(arguments) == refusal("the master must go in steps of at most 10 nm")
   })
 }
+
+test "one short table among good ones is named" with scenarios {
+  (file, name) = each(
+    ("roll", "each reading of the roll"),
+    ("master", "the master"),
+    ("lamps", "each required lamp"),
+    ("weights", "the color weights"),
+  )
+  (low, high, step, rule) = each(
+    (410, 700, 10, "cover 400 to 700 nm"),
+    (400, 690, 10, "cover 400 to 700 nm"),
+    (400, 700, 20, "go in steps of at most 10 nm"),
+  )
+
+  with_example("roll-good.csv", () => {
+    cut_columns(file, nanometers => low <= nanometers <= high and nanometers % step == 0)
+    expect run_command(arguments) == refusal("{name} must {rule}")
+  })
+}

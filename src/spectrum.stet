@@ -26,6 +26,26 @@ pub fn Spectrum.has_wavelengths_of(self, other: Spectrum) -> Bool {
   @first == other.first and @step == other.step and @values.size == other.values.size
 }
 
+// Each case holds the words for the table, such as "the master".
+pub type CoverageError = short_range(Text) | wide_steps(Text)
+
+pub CoverageError is Shown {
+  fn text(self) -> Text {
+    match self {
+      :short_range(name) => "{name} must cover 400 to 700 nm"
+      :wide_steps(name) => "{name} must go in steps of at most 10 nm"
+    }
+  }
+}
+
+pub fn Spectrum.check_coverage(self, name: Str) fails CoverageError {
+  claim never panics
+  claim succeeds == @covers_visible_light()
+
+  if @step > 10 { fail :wide_steps(name) }
+  if @first > 400 or @first + (@values.size - 1) * @step < 700 { fail :short_range(name) }
+}
+
 // Whether this has enough of the spectrum for a verdict to rest on.
 pub spec fn Spectrum.covers_visible_light(self) -> Bool {
   @first <= 400 and @first + (@values.size - 1) * @step >= 700 and @step <= 10

@@ -2,7 +2,7 @@
 import ./buyer { Buyer, Requirement }
 import ./color { Color, Lamp, LampError, Light, Weights, can_see_by }
 import ./difference { Formula, Scale }
-import ./spectrum { Reflectance }
+import ./spectrum { CoverageError, Reflectance }
 
 // Each case that holds a text holds the lamp's name.
 pub type StandardError = no_lamp(Text) | lamp_twice(Text) | master_wavelengths
@@ -35,11 +35,12 @@ pub type Standard { pub readonly master: Reflectance, pub readonly booths: List<
 
 // Lamps that the buyer doesn't require are ignored.
 pub fn Standard.new(master: Reflectance, lamps: [Lamp], weights: Weights, buyer: Buyer) -> Standard
-    fails StandardError | LampError {
+    fails StandardError | LampError | CoverageError {
   claim never panics except [color.response_out_of_range, difference.cosine_out_of_range]
-  claim succeeds == every requirement in buyer.requirements {
-    has_usable_lamp(lamps, requirement.lamp, weights, master)
-  }
+  claim succeeds
+    == (master.covers_visible_light() and every requirement in buyer.requirements {
+      has_usable_lamp(lamps, requirement.lamp, weights, master)
+    })
 
   // Each of the buyer's requirements gets a booth, with the supplied lamp of that name.
   claim if succeeds {
@@ -67,9 +68,17 @@ pub fn Standard.new(master: Reflectance, lamps: [Lamp], weights: Weights, buyer:
     every booth in result.booths { booth.light.has_weights(weights) }
   }
 
+  // A short table is named as that, before it can be refused as one that doesn't match the others.
+  master.check_coverage("the master")
+  weights.x.check_coverage("the color weights")
+  weights.y.check_coverage("the color weights")
+  weights.z.check_coverage("the color weights")
+
   var booths = List<Booth>()
   for requirement in buyer.requirements {
-    light = Light.new(find_lamp(lamps, requirement.lamp), weights)
+    lamp = find_lamp(lamps, requirement.lamp)
+    lamp.power.check_coverage("each required lamp")
+    light = Light.new(lamp, weights)
     if not master.has_wavelengths_of(light.lamp.power) { fail StandardError.master_wavelengths }
 
     seen = light.color_of(master)

@@ -1,6 +1,6 @@
 import ./buyer { Tolerance }
 import ./samples { band_weights, bands, even_lamp }
-import ./spectrum { Spectrum }
+import ./spectrum { Nanometers, Spectrum }
 
 fn buyer_requiring(names: [Str]) -> Buyer {
   any_miss = Tolerance { approve: 0 }
@@ -56,4 +56,27 @@ test "a master at other wavelengths is refused" {
     band_weights(),
     buyer_requiring(["even"]),
   ) fails StandardError.master_wavelengths
+}
+
+// Returns "accepted", or else the reason why tables at these wavelengths aren't.
+fn outcome(first: Nanometers, step: Nanometers, size: Size) -> Text {
+  flat = Spectrum { first, step, values: List.filled(size, 0.5) }
+  lamps = [Lamp { name: "flat", power: flat }]
+  weights = Weights { x: flat, y: flat, z: flat }
+  _ = Standard.new(flat, lamps, weights, buyer_requiring(["flat"])) catch e { return "{e}" }
+  "accepted"
+}
+
+test outcome {
+  400, 10, 31              => "accepted"
+  400, 1, 301              => "accepted"
+  380, 5, 81               => "accepted"
+  395, 7, 45               => "accepted"
+  401, 10, 31              => "the master must cover 400 to 700 nm"
+  399, 10, 31              => "the master must cover 400 to 700 nm"
+  400, 1, 300              => "the master must cover 400 to 700 nm"
+  400, 10, 0               => "the master must cover 400 to 700 nm"
+  Int.max_value(), 10, 31  => "the master must cover 400 to 700 nm"
+  400, 11, 31              => "the master must go in steps of at most 10 nm"
+  400, Int.max_value(), 31 => "the master must go in steps of at most 10 nm"
 }

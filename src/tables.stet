@@ -131,6 +131,10 @@ fn read_rows(text: Str, label_names: [Str]) -> List<Row> {
   rows
 }
 
+// A header with one wavelength, or with a column missing, is refused here and never reaches the
+// check of its coverage.
+const coverage_hint = "(a table must cover 400 to 700 nm, in steps of at most 10 nm)"
+
 // Returns the first wavelength and the step between them.
 fn read_header(header: [Text], label_names: [Str], line: Int) -> (Nanometers, Nanometers) {
   // A Spectrum keeps only these two numbers, so they have to give every column's wavelength.
@@ -142,7 +146,7 @@ fn read_header(header: [Text], label_names: [Str], line: Int) -> (Nanometers, Na
   if header.size < label_names.size + 2 or header[..label_names.size].join(",") != labels {
     fail problem_at(
       line,
-      "expected the header {labels} and then wavelengths, as in {labels},400,410",
+      "expected the header {labels} and then wavelengths, as in {labels},400,410 {coverage_hint}",
     )
   }
 
@@ -156,7 +160,7 @@ fn read_header(header: [Text], label_names: [Str], line: Int) -> (Nanometers, Na
     if step < 1 or wavelengths[i] - wavelengths[i - 1] != step {
       fail problem_at(
         line,
-        "wavelengths must rise in even steps, but {wavelengths[i]} follows {wavelengths[i - 1]}",
+        "wavelengths must rise in even steps, but {wavelengths[i]} follows {wavelengths[i - 1]} {coverage_hint}",
       )
     }
   }

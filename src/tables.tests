@@ -140,25 +140,35 @@ test "a byte-order mark, CR LF, blank lines and spaces are accepted" {
 }
 
 test "a fault in a roll's table is described" {
+  hint = "(a table must cover 400 to 700 nm, in steps of at most 10 nm)"
   (good, bad, problem) = each(
     (
       "meters,lane",
       "lane,meters",
-      "line 1: expected the header meters,lane and then wavelengths, as in meters,lane,400,410",
+      "line 1: expected the header meters,lane and then wavelengths, as in meters,lane,400,410 {hint}",
+    ),
+    (
+      "450,550,650",
+      "450",
+      "line 1: expected the header meters,lane and then wavelengths, as in meters,lane,400,410 {hint}",
     ),
     ("550", "550nm", "line 1: \"550nm\" isn't a wavelength in whole nanometers"),
-    ("650", "660", "line 1: wavelengths must rise in even steps, but 660 follows 550"),
+    ("650", "660", "line 1: wavelengths must rise in even steps, but 660 follows 550 {hint}"),
     (
       "450,550,650",
       "650,550,450",
-      "line 1: wavelengths must rise in even steps, but 550 follows 650",
+      "line 1: wavelengths must rise in even steps, but 550 follows 650 {hint}",
     ),
     (
       "450,550,650",
       "450,450,450",
-      "line 1: wavelengths must rise in even steps, but 450 follows 450",
+      "line 1: wavelengths must rise in even steps, but 450 follows 450 {hint}",
     ),
-    ("650", "650,750,860", "line 1: wavelengths must rise in even steps, but 860 follows 750"),
+    (
+      "650",
+      "650,750,860",
+      "line 1: wavelengths must rise in even steps, but 860 follows 750 {hint}",
+    ),
     ("0.1", "0,1", "line 2: expected 5 cells, but found 6"),
     (",1.5", "", "line 4: expected 5 cells, but found 4"),
     ("1.5", "15", "line 4: a reflectance is above 2; write 18% as 0.18"),
