@@ -269,3 +269,48 @@ test "one short table among good ones is named" with scenarios {
     expect run_command(arguments) == refusal("{name} must {rule}")
   })
 }
+
+test "a roll's file that's cut short gets no verdict if its length is given" with scenarios {
+  rows = example("roll-edges.csv").lines()
+  with_example("roll-edges.csv", () => {
+    write_file("roll", rows[..rows.size - 3].join("\n"))
+    expect run_command(arguments).exit_code == 0
+    expect run_command("{arguments} --length 30")
+      == refusal("roll: there's no reading at 30 m left")
+  })
+}
+
+test "a roll that's read beyond its length gets no verdict" with scenarios {
+  roll = example("roll-edges.csv")
+  [_, left, middle, right, ..] = roll.lines() else panic("it's read at 0 m")
+  beyond = [right, left, middle].map(row => "30.5{row.trim_prefix("0")}\n").join("")
+  with_example("roll-edges.csv", () => {
+    write_file("roll", roll + beyond)
+    expect run_command("{arguments} --length 30")
+      == refusal("roll: the reading at 30.5 m right is beyond the roll's length")
+  })
+}
+
+test "a roll that's read from end to end is judged as usual" with scenarios {
+  with_example("roll-edges.csv", () => {
+    expect run_command("{arguments} --length {each("30", "30.000")}") == CommandResult {
+      exit_code: 3,
+      stdout: """
+        Verdict: approve for separate rooms
+        Worst: 30 m left against 30 m right under daylight is 1.63 lighter, 0.22 yellower, 0.09 redder
+
+        Largest differences
+        lamp      from master  across roll
+        daylight         0.38         0.74
+        halogen          0.38         0.75
+        showroom         0.38         0.75
+
+        Failures
+        lamp      position    against     difference  limits     verdict         direction
+        daylight  30 m left   30 m right        0.74  0.50/0.90  separate rooms  1.63 lighter, 0.22 yellower, 0.09 redder
+        daylight  30 m right  30 m left         0.74  0.50/0.90  separate rooms  1.63 darker, 0.22 bluer, 0.09 greener
+
+        """,
+    }
+  })
+}
