@@ -1,4 +1,4 @@
-// shade ROLL --master FILE --lamps FILE --weights FILE --buyer FILE
+// shade ROLL --master FILE --lamps FILE --weights FILE --buyer FILE [--length METERS]
 //
 // Reads the files, has the library judge the roll, and prints the report.
 import cli
@@ -7,6 +7,7 @@ import system
 import ./approval { Judgement, judge }
 import ./buyer { Verdict, read_buyer }
 import ./report
+import ./roll { Meters }
 import ./standard { Standard }
 import ./tables
 
@@ -18,9 +19,10 @@ data Options {
   lamps: cli.File,    // the lamps' power, as CSV
   weights: cli.File,  // the observer's x, y and z weights, as CSV
   buyer: cli.File,    // the buyer's formula, lamps and tolerances, as JSON
+  length: Meters?,    // the roll's length, to check that it was read from end to end
 }
 
-Options is cli.Cli { roll as "ROLL" }
+Options is cli.Cli { roll as "ROLL", length as "--length METERS" }
 
 const no_verdict: u8 = 2
 
@@ -48,7 +50,7 @@ fn judge_files(options: Options) -> Judgement {
     load(options.weights, tables.read_weights),
     load(options.buyer, read_buyer),
   )
-  judge(standard, load(options.roll, tables.read_roll))
+  judge(standard, load(options.roll, text => tables.read_roll(text, options.length)))
 }
 
 fn main() -> u8 {

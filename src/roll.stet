@@ -27,8 +27,10 @@ pub RollError is Shown {
   }
 }
 
-pub type Roll { pub readonly readings: List<Reading> }
+// `length` is none if it wasn't given.
+pub type Roll { pub readonly readings: List<Reading>, pub readonly length: Meters? }
   claim is_complete(@readings)
+  claim if @length is some(end) { spans(@readings, end) }
 
 // A roll has readings, a position names just one of them, and wherever the roll was read, it was
 // read at both edges and the middle.
@@ -41,6 +43,14 @@ spec fn is_complete(readings: [Reading]) -> Bool {
   }
 }
 
+// Whether every lane was read at both ends, and nothing was read beyond.
+spec fn spans(readings: [Reading], end: Meters) -> Bool {
+  (every lane: Lane {
+    is_read(readings, Position { meters: 0, lane })
+      and is_read(readings, Position { meters: end, lane })
+  }) and every reading in readings { reading.position.meters <= end }
+}
+
 spec fn has_distinct_positions(readings: [Reading]) -> Bool {
   every i in 0..readings.size {
     every j in 0..i { readings[i].position != readings[j].position }
@@ -51,10 +61,14 @@ spec fn is_read(readings: [Reading], position: Position) -> Bool {
   any reading in readings { reading.position == position }
 }
 
-// The readings may come in any order, which is kept.
-pub fn Roll.new(take readings: List<Reading>) -> Roll fails RollError {
+// The readings may come in any order, which is kept. Without a length, there's no telling whether
+// some were lost from either end.
+pub fn Roll.new(take readings: List<Reading>, length: Meters? = none) -> Roll fails RollError {
   claim succeeds == is_complete(old readings)
-  claim if succeeds { identical(result.readings, old readings) }
+  claim if succeeds {
+    identical(result.readings, old readings) and result.length == length
+  }
+
   claim if fails :not_read(position) { not is_read(old readings, position) }
   claim if fails :read_twice(position) {
     (old readings).count(reading => reading.position == position) >= 2
@@ -81,5 +95,5 @@ pub fn Roll.new(take readings: List<Reading>) -> Roll fails RollError {
     }
   }
 
-  Roll { readings }
+  Roll { readings, length }
 }

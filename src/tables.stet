@@ -73,9 +73,12 @@ pub fn read_master(text: Str) -> Reflectance {
 }
 
 // Reads a row for each reading, labeled in the columns `meters` and `lane`.
-pub fn read_roll(text: Str) -> Roll {
+pub fn read_roll(text: Str, length: Meters? = none) -> Roll {
   rows = read_rows(text, ["meters", "lane"])
-  Roll.new(rows.map(row => Reading { position: row.position(), reflectance: row.reflectance() }))
+  Roll.new(
+    rows.map(row => Reading { position: row.position(), reflectance: row.reflectance() }),
+    length,
+  )
 }
 
 data Row { line: Int, labels: List<Text>, spectrum: Spectrum }
