@@ -4,7 +4,6 @@
 - **What earns "approve for separate rooms"?** The spec doesn't say. Here the buyer may give a second, wider limit beside each limit for approval. A roll that misses a first limit, but keeps within the second ones under every required lamp, is approved for separate rooms. Where there's no second limit, any miss means a redye.
 - **What are the "color weights"?** They're taken to be the observer's x, y and z weights at each wavelength. The other reading, the weights of lightness and chroma in a difference, is supplied too, in the buyer's formula.
 - **Which readings are compared "across the roll"?** Every two, and not just those at the same distance along it, since any two parts of a roll can meet at a seam once it's cut.
-- **Must a roll be read along its whole length?** Its length isn't supplied, so one distance is enough, and a file that's cut short can still get a verdict. roll-edges.csv is approved if its last three rows are lost. The alternative is to supply the length, and the widest gap allowed between readings.
 - **Can readings arrive in percent?** They're caught only by a value above 2. If the master and the roll are a black that returns at most 2% at every wavelength, they're judged a hundred times too bright, and a good roll can be sent for redyeing. The alternative is for each file to state its unit.
 - **Does any buyer use a CMC chroma weight below 1?** On a gray, CMC counts opposite tints at two edges as a difference in hue, which that weight doesn't tighten. At 0.5, edges that are 0.3 redder and 0.3 greener are each 0.95 from the master, and only 0.95 from each other. The alternative is to refuse such weights.
 - **Will other projects use the library?** Only modules in this one can. `stet add` would need it laid out as a package, with the command in a folder of its own.
@@ -17,6 +16,7 @@
 5. A roll that keeps within the buyer's limits is never sent for redyeing.
 6. Missing or mismatched data gets no verdict: not a missing lamp, an unread edge or a table at other wavelengths.
 7. No roll gets a verdict from tables that leave out part of 400 to 700 nm, or have steps over 10 nm.
+8. A roll whose length is given gets a verdict only if it was read at both ends, and nowhere beyond.
 
 ## Other rules
 - A difference is rounded up to a hundredth, after anything under half a millionth is dropped as arithmetic noise. One that equals its limit passes. Limits have at most two decimals.
@@ -30,4 +30,5 @@
 - A required lamp must have exactly one table, and must give a white some X, Y and Z. Other lamps in the file only have to be well formed.
 - The lamp file's first header must be labeled `lamp`. Only a later one may have another label.
 - Each of the command's options may be given only once.
-- A distance along the roll is in meters, 0 or more, with at most three decimals.
+- A distance along the roll is in meters, 0 or more, with at most three decimals. So is `--length`, which may be 0, but can't have spaces around it as a CSV cell can.
+- A fault in a roll's length is named before a position that's read twice or a lane that's unread.

@@ -30,6 +30,10 @@ In this roll, each edge is close enough to the master, but they're off in opposi
 
 The exit code is 0 to approve, 3 for separate rooms, 4 to redye, and 2 if there's no verdict.
 
+**Give the roll's length if you know it,** as in `--length 30`, written like a distance in the roll's file. The roll must then have been read at 0 m and at exactly that length, and nowhere beyond. A refusal names the first of these that applies: `0 m left` unread, the left edge at that length unread, or the file's first reading beyond it. Gaps between readings aren't limited, so rows that are lost from between the ends can still go unnoticed.
+
+**Without `--length`, a file that's cut short can be approved.** roll-edges.csv is, if its last three rows are lost.
+
 ## The files
 
 Each CSV file has a row for each spectrum: its labels, and then a column for each wavelength in nanometers. All four need the same evenly spaced wavelengths, which must begin at or below 400 nm, end at or above 700 nm, and go in steps of at most 10 nm.
@@ -71,7 +75,7 @@ pub fn print_verdict(master: Str, lamps: Str, weights: Str, buyer: Str, roll: St
 }
 ```
 
-One `Standard` can judge many rolls. The readers are optional: `Spectrum`, `Lamp`, `Weights`, `Buyer` and `Reading` are plain records, and `Roll.new` takes a list of readings. `judgement.comparisons` has the differences that passed too.
+One `Standard` can judge many rolls. The readers are optional: `Spectrum`, `Lamp`, `Weights`, `Buyer` and `Reading` are plain records, and `Roll.new` takes a list of readings. It and `read_roll` take the roll's length as an optional second argument. `judgement.comparisons` has the differences that passed too.
 
 Time grows with the square of the number of readings. Under three lamps, 3,000 took a quarter of a second and 30,000 took 24 seconds.
 
@@ -94,7 +98,7 @@ The proofs run from the records that `Standard.new` and `Roll.new` are given to 
 - The buyer's weight for lightness has no effect on two colors of the same lightness, and likewise for chroma. So neither forgives an error that's only in hue.
 
 **What gets a verdict.** Proved:
-- A roll is accepted exactly when it has readings, no position is read twice, and both edges and the middle are read at each distance. It's judged exactly when every reading has the master's wavelengths.
+- A roll is accepted exactly when it has readings, no position is read twice, both edges and the middle are read at each distance, and, if its length is given, it's read at 0 m and at that length and nowhere beyond. A fault in the length is named in the order above. It's judged exactly when every reading has the master's wavelengths.
 - No verdict rests on a master, a required lamp, a color weight or a reading that leaves out part of 400 to 700 nm, or has steps over 10 nm. So every wavelength in that range is within 5 nm of one in the tables.
 - `Standard.new` accepts its tables exactly when the master has that range and step, each required lamp has one table, that table shares its wavelengths with the master and the weights, and it gives a white an X, Y and Z that a float can hold. Any ordinary lamp and weights that overlap do that (values up to 10¹², and both at least 10⁻⁹ at some wavelength).
 - A CSV header is accepted only if its wavelengths are evenly spaced, and the check for a lamp that a buyer names twice misses none.

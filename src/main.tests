@@ -291,6 +291,30 @@ test "a roll that's read beyond its length gets no verdict" with scenarios {
   })
 }
 
+test "no file that has lost rows from either end gets a verdict, given its length" with scenarios {
+  [header, ..] = example("roll-edges.csv").lines() else panic("it has a header")
+  rows = example("roll-edges.csv").lines()[1..]
+  kept = each(0..rows.size)
+  with_example("roll-edges.csv", () => {
+    write_file(
+      "roll",
+      "{header}\n" + each(rows.first_items(kept), rows.last_items(kept)).join("\n"),
+    )
+    run = run_command("{arguments} --length 30")
+    expect run.exit_code == 2 and run.stdout == ""
+    expect run.stderr.starts_with("shade: roll: there's no reading at ")
+  })
+}
+
+test "a length that isn't one distance gets no verdict" with scenarios {
+  length = each(" -1", " 0.0001", " 0m", " 0,0", " NaN", "=", "", " 0 --length 0")
+  with_tool(() => {
+    expect run_command("{arguments} --length 0").exit_code == 0
+    run = run_command("{arguments} --length{length}")
+    expect run.exit_code == 2 and run.stdout == "" and run.stderr.starts_with("shade: --length ")
+  })
+}
+
 test "a roll that's read from end to end is judged as usual" with scenarios {
   with_example("roll-edges.csv", () => {
     expect run_command("{arguments} --length {each("30", "30.000")}") == CommandResult {

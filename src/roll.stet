@@ -15,7 +15,11 @@ pub Position is Shown {
 
 pub data Reading { position: Position, reflectance: Reflectance }
 
-pub type RollError = no_readings | read_twice(Position) | not_read(Position)
+pub type RollError =
+  | no_readings
+  | read_twice(Position)
+  | not_read(Position)
+  | beyond_length(Position)
 
 pub RollError is Shown {
   fn text(self) -> Text {
@@ -23,6 +27,7 @@ pub RollError is Shown {
       :no_readings => "the roll has no readings"
       :read_twice(position) => "there are two readings at {position}"
       :not_read(position) => "there's no reading at {position}"
+      :beyond_length(position) => "the reading at {position} is beyond the roll's length"
     }
   }
 }
@@ -64,7 +69,9 @@ spec fn is_read(readings: [Reading], position: Position) -> Bool {
 // The readings may come in any order, which is kept. Without a length, there's no telling whether
 // some were lost from either end.
 pub fn Roll.new(take readings: List<Reading>, length: Meters? = none) -> Roll fails RollError {
-  claim succeeds == is_complete(old readings)
+  claim succeeds
+    == (is_complete(old readings)
+      and if length is some(end) { spans(old readings, end) } else { true })
   claim if succeeds {
     identical(result.readings, old readings) and result.length == length
   }
@@ -74,6 +81,20 @@ pub fn Roll.new(take readings: List<Reading>, length: Meters? = none) -> Roll fa
     (old readings).count(reading => reading.position == position) >= 2
   }
 
+  // A fault in the length is named before any other.
+  claim if length is some(end) {
+    first = Position { meters: 0, lane: :left }
+    last = Position { meters: end, lane: :left }
+    if not is_read(old readings, first) {
+      fails :not_read(position) and position == first
+    } else if not is_read(old readings, last) {
+      fails :not_read(position) and position == last
+    } else if (old readings).first_where(reading => reading.position.meters > end) is some(beyond) {
+      fails :beyond_length(position) and position == beyond.position
+    }
+  }
+
+  if length is some(end) { check_length(readings, end) }
   if readings.is_empty() { fail :no_readings }
 
   var positions = Set<Position>()
@@ -96,4 +117,16 @@ pub fn Roll.new(take readings: List<Reading>, length: Meters? = none) -> Roll fa
   }
 
   Roll { readings, length }
+}
+
+// The left edge stands for each end, since the other lanes have to be read wherever it is.
+fn check_length(readings: [Reading], length: Meters) fails RollError {
+  for meters in [Meters(0), length] {
+    edge = Position { meters, lane: :left }
+    if not readings.any(reading => reading.position == edge) { fail :not_read(edge) }
+  }
+
+  if readings.first_where(reading => reading.position.meters > length) is some(beyond) {
+    fail :beyond_length(beyond.position)
+  }
 }

@@ -32,6 +32,37 @@ test "a position that was read twice is named" {
   )
 }
 
+// Returns what's wrong with a roll that's read in every lane at these distances, the right first.
+fn problem(distances: [Meters], length: Meters?) -> Text {
+  readings = distances.flat_map(meters => Lane.all.reversed().map(lane => at(meters, lane)))
+  _ = Roll.new(readings, length) catch e { return "{e}" }
+  "no problem"
+}
+
+test problem {
+  [5, 12], none           => "no problem"
+  [0, 30], 30             => "no problem"
+  [5000, 0.001, 0], 5000  => "no problem"
+  [0], 0                  => "no problem"
+  [], 30                  => "there's no reading at 0 m left"
+  [0.001, 30], 30         => "there's no reading at 0 m left"
+  [40, 5], 30             => "there's no reading at 0 m left"
+  [0, 29.999], 30         => "there's no reading at 30 m left"
+  [0, 30.001], 30         => "there's no reading at 30 m left"
+  [0, 30, 30.001], 30     => "the reading at 30.001 m right is beyond the roll's length"
+  [40, 0, 50, 30, 35], 30 => "the reading at 40 m right is beyond the roll's length"
+  [0, 1], 0               => "the reading at 1 m right is beyond the roll's length"
+  [0, 30, 30], 30         => "there are two readings at 30 m right"
+}
+
+test "a fault in the length is named before a lane that wasn't read" {
+  readings = Lane.all.map(lane => at(0, lane)) + [at(15, :right)]
+  expect Roll.new(readings, 30) fails RollError.not_read(unread)
+    and unread == at(30, :left).position
+  expect Roll.new(readings, 0) fails RollError.beyond_length(beyond)
+    and beyond == at(15, :right).position
+}
+
 expect "{at(0, :left).position}" == "0 m left"
 expect "{at(10, :middle).position}" == "10 m middle"
 expect "{at(12.505, :right).position}" == "12.505 m right"
