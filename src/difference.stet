@@ -62,6 +62,9 @@ fn shift(change: Amount, up: Direction, down: Direction) -> Shift {
 // CMC takes these from the standard color. Keeping the master's for every comparison means that two
 // readings are as far apart whichever of them comes first.
 pub type Scale { lightness: Unit, chroma: Unit, hue: Unit }
+  // Opposite tints on a gray differ from it in chroma, but from each other in hue. They'd count for
+  // less than their sum if hue had the wider unit. The slack is for rounding.
+  claim @hue <= @chroma * 1.00001
 
 // This holds the unit for any CmcWeight.
 pub type Unit = F64 where 0.001 <= it <= 1e18

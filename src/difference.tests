@@ -46,6 +46,25 @@ test "neither CMC weight forgives an error in hue" {
   expect (total - 14.142136 / 0.857916).abs() < 1e-4
 }
 
+type Tint = F64 where 0.0 <= it <= 100.0
+
+test "opposite tints on a gray add up, by any formula" (
+  formula: Formula,
+  lightness: Coordinate,
+  one: Tint,
+  other: Tint,
+  degrees: u16,
+) {
+  angle = F64(degrees).to_radians()
+  gray = lab(lightness, 0.0, 0.0)
+  left = lab(lightness, one * angle.cos(), one * angle.sin())
+  right = lab(lightness, -other * angle.cos(), -other * angle.sin())
+
+  scale = Scale.new(formula, gray)
+  sum = scale.unrounded_distance(gray, left) + scale.unrounded_distance(gray, right)
+  expect scale.unrounded_distance(left, right) >= sum - 1e-4
+}
+
 // This tries the check that `Standard.new` is let off when it claims that it never panics.
 test "the unit of hue is a part of the unit of chroma, all the way around the hue circle" {
   chroma = each(0.0, 1e-200, 1.0, 30.0, 1000.0)
