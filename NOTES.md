@@ -5,7 +5,6 @@
 - **What are the "color weights"?** They're taken to be the observer's x, y and z weights at each wavelength. The other reading, the weights of lightness and chroma in a difference, is supplied too, in the buyer's formula.
 - **Which readings are compared "across the roll"?** Every two, and not just those at the same distance along it, since any two parts of a roll can meet at a seam once it's cut.
 - **Can readings arrive in percent?** They're caught only by a value above 2. If the master and the roll are a black that returns at most 2% at every wavelength, they're judged a hundred times too bright, and a good roll can be sent for redyeing. The alternative is for each file to state its unit.
-- **Does any buyer use a CMC chroma weight below 1?** On a gray, CMC counts opposite tints at two edges as a difference in hue, which that weight doesn't tighten. At 0.5, edges that are 0.3 redder and 0.3 greener are each 0.95 from the master, and only 0.95 from each other. The alternative is to refuse such weights.
 - **Will other projects use the library?** Only modules in this one can. `stet add` would need it laid out as a package, with the command in a folder of its own.
 
 ## Rules that must always hold

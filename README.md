@@ -49,7 +49,7 @@ Lamp files may be pasted end to end. A later row is a header if it's labeled `la
 
 That rule has a limit. A header with another label still passes for a lamp if its wavelengths go below 300 nm, aren't whole or aren't evenly spaced. The lamps below it are then read at the first header's wavelengths, as is any lamp that's pasted in with no header. And a real lamp that fits the rule is taken for a header, so rename it, or put its power on another scale.
 
-`--buyer` is JSON, as in [example/buyer.json](example/buyer.json). Its `formula` is CMC(l:c), as there, or `"cielab"` for the plain ΔE\*ab. Each required lamp has a tolerance `from_master` and one `across_roll`. A tolerance has an `approve` limit, and may have a wider one for `separate_rooms`.
+`--buyer` is JSON, as in [example/buyer.json](example/buyer.json). Its `formula` is CMC(l:c), as there, or `"cielab"` for the plain ΔE\*ab. CMC's `lightness` weight must be above 0, and its `chroma` weight at least 1. Each required lamp has a tolerance `from_master` and one `across_roll`. A tolerance has an `approve` limit, and may have a wider one for `separate_rooms`.
 
 The files in example/ are only for trying it out. The carpets and the showroom lamp are made up. The other tables follow D65, A and the 10° observer, but aren't certified copies.
 
@@ -77,6 +77,8 @@ pub fn print_verdict(master: Str, lamps: Str, weights: Str, buyer: Str, roll: St
 
 One `Standard` can judge many rolls. The readers are optional: `Spectrum`, `Lamp`, `Weights`, `Buyer` and `Reading` are plain records, and `Roll.new` takes a list of readings. It and `read_roll` take the roll's length as an optional second argument. `judgement.comparisons` has the differences that passed too.
 
+The library refuses what the command does. `Standard.new` and `judge` fail on too little of the spectrum, and `Roll.new` on a roll that doesn't fit its length. A chroma weight below 1 isn't a `ChromaWeight`, so no `Buyer` can hold one: `ChromaWeight.of` returns none for it.
+
 Time grows with the square of the number of readings. Under three lamps, 3,000 took a quarter of a second and 30,000 took 24 seconds.
 
 ## What's proved, and what's tested
@@ -95,6 +97,7 @@ The proofs run from the records that `Standard.new` and `Roll.new` are given to 
 - A direction is the true change in L\*, a\* and b\*, sign included, to the nearest hundredth. Each part that isn't zero is named once, in the right word, largest first.
 - By `"cielab"`, a difference is the plain distance ΔE\*ab, to about a hundredth, and errs on the strict side.
 - CMC has a unit each for lightness, chroma and hue. A difference is at least the plain distance in the widest unit, and at most that (plus 0.001) in the narrowest, before it's rounded up. The unit of lightness is 0.51 to 2.33 times its weight, that of chroma 0.63 to 5.51 times its weight, and that of hue 0.22 to 5.51. The exact value of a CMC difference is only tested.
+- The unit of hue is never wider than that of chroma, apart from rounding. That this makes opposite tints on a gray at least as far apart as the sum of their differences from the master is only tested.
 - The buyer's weight for lightness has no effect on two colors of the same lightness, and likewise for chroma. So neither forgives an error that's only in hue.
 
 **What gets a verdict.** Proved:

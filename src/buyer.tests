@@ -57,9 +57,16 @@ test "a fault in a buyer's terms is described" {
   expect problem(buyer_text(daylight.replace(good, bad))) == "\"requirements[0].{message}"
 }
 
-test "a CMC weight can't be zero" {
-  expect problem(buyer_text(daylight).replace(`"chroma":1`, `"chroma":0`))
-    == `"formula.cmc.chroma": must be more than 0`
+test "the lightness weight can be below 1, but can't be zero" {
+  expect problem(buyer_text(daylight).replace(`"lightness":2`, `"lightness":0.01`)) == "no problem"
+  expect problem(buyer_text(daylight).replace(`"lightness":2`, `"lightness":0`))
+    == `"formula.cmc.lightness": must be more than 0`
+}
+
+test "the chroma weight can't be below 1" {
+  weight = each("0.99", "0.5", "0", "-1")
+  expect problem(buyer_text(daylight).replace(`"chroma":1`, `"chroma":` + weight))
+    == `"formula.cmc.chroma": must be at least 1`
 }
 
 test "a misspelled limit isn't ignored" {

@@ -10,8 +10,12 @@ pub type Amount = Decimal(2)
 pub type Formula = cielab | cmc(CmcWeights)
 
 // A larger weight forgives more. Most buyers use 2 and 1.
-pub data CmcWeights { lightness: CmcWeight, chroma: CmcWeight }
-pub type CmcWeight = Decimal(2) where it > 0
+pub data CmcWeights { lightness: CmcWeight, chroma: ChromaWeight }
+pub type Hundredths = Decimal(2)
+pub type CmcWeight = Hundredths where it > 0
+
+// A smaller weight would give hue a wider unit than chroma, which `Scale` rules out.
+pub type ChromaWeight = Hundredths where it >= 1
 
 // `total` is by the buyer's formula. The others are the signed ΔL*, Δa* and Δb*.
 pub data Difference { total: Amount, lightness: Amount, red: Amount, yellow: Amount }

@@ -8,7 +8,7 @@ fn cielab(reference: Color, sample: Color) -> Difference {
   Scale.new(:cielab, reference).difference(reference, sample)
 }
 
-fn cmc(lightness: CmcWeight, chroma: CmcWeight, reference: Color, sample: Color) -> F64 {
+fn cmc(lightness: CmcWeight, chroma: ChromaWeight, reference: Color, sample: Color) -> F64 {
   scale = Scale.new(:cmc(CmcWeights { lightness, chroma }), reference)
   scale.unrounded_distance(reference, sample)
 }
@@ -42,7 +42,7 @@ test "neither CMC weight forgives an error in hue" {
   // These have the same lightness and chroma, and are 10 * sqrt(2) apart in hue. For the first, SC
   // is 0.638 / 1.131 + 0.638, F is sqrt(100 / 119) and T is 0.36 + 0.4 * cos(35°), so SH is
   // 0.857916.
-  total = cmc(each(0.5, 1, 2), each(0.5, 1, 3), lab(50.0, 10.0, 0.0), lab(50.0, 0.0, 10.0))
+  total = cmc(each(0.5, 1, 2), each(1, 1.5, 3), lab(50.0, 10.0, 0.0), lab(50.0, 0.0, 10.0))
   expect (total - 14.142136 / 0.857916).abs() < 1e-4
 }
 

@@ -166,7 +166,7 @@ def random_tolerance(rng):
 
 def random_buyer(rng):
     """Returns a buyer with either formula, and with some of the lamps in any order."""
-    weights = {"lightness": rng.choice([0.75, 1, 1.37, 2]), "chroma": rng.choice([0.5, 1, 1.25, 3])}
+    weights = {"lightness": rng.choice([0.75, 1, 1.37, 2]), "chroma": rng.choice([1, 1.01, 1.25, 3])}
     return {
         "formula": rng.choice(["cielab", {"cmc": weights}, {"cmc": weights}]),
         "requirements": [
