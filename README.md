@@ -111,5 +111,5 @@ The proofs run from the records that `Standard.new` and `Roll.new` are given to 
 - In `Standard.new`, that the cosine in CMC's unit of hue is from -1 to 1.
 
 **Only tested:**
-- The exact numbers, against cases worked by hand, known CMC values and a second calculation in test/reference.py. That compares the exit code and every cell of the report on 1,000 runs, with both formulas and many buyers' weights, lamps and limits.
-- The rest of reading the files, the messages, the printed report and the exit codes, and that those parts never panic.
+- The exact numbers, against cases worked by hand, known CMC values and a second calculation in test/reference.py. That compares the exit code and every cell of the report on 1,000 runs, with both formulas and many buyers' weights, lamps and limits. Another 200 runs vary the roll's length and the chroma weight.
+- Telling a pasted header from a lamp, the rest of reading the files and `--length`, the messages, the printed report and the exit codes, and that those parts never panic.

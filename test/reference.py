@@ -17,6 +17,7 @@ EXAMPLE = Path(__file__).resolve().parent.parent / "example"
 WAVELENGTHS = range(400, 701, 10)
 LANES = ["left", "middle", "right"]
 VERDICTS = {"approve": 0, "separate rooms": 3, "redye": 4}
+NO_VERDICT = 2
 HEADINGS = ["lamp", "position", "against", "difference", "limits", "verdict", "direction"]
 WORDS = [("lighter", "darker"), ("redder", "greener"), ("yellower", "bluer")]
 
@@ -106,8 +107,18 @@ def decimal(hundredths):
     return f"{hundredths / 100:.2f}"
 
 
-def expected(buyer, master, roll):
+def is_refused(buyer, roll, length):
+    if buyer["formula"] != "cielab" and buyer["formula"]["cmc"]["chroma"] < 1:
+        return True
+    distances = [meters for meters, _, _ in roll]
+    return length is not None and (min(distances), max(distances)) != (0, length)
+
+
+def expected(buyer, master, roll, length):
     """Returns the exit code, and the whole report as the cells of each line."""
+    if is_refused(buyer, roll, length):
+        return NO_VERDICT, []
+
     comparisons = list(compare(buyer, master, roll))
     failures = [one for one in comparisons if verdict_of(one) != "approve"]
     verdict = max(map(verdict_of, comparisons), key=VERDICTS.get)
@@ -134,7 +145,7 @@ def expected(buyer, master, roll):
     return VERDICTS[verdict], lines
 
 
-def run(buyer, master, roll):
+def run(buyer, master, roll, length):
     """Returns the program's exit code and report, in the form above."""
     Path("buyer.json").write_text(json.dumps(buyer))
     with open("master.csv", "w") as file:
@@ -145,7 +156,9 @@ def run(buyer, master, roll):
 
     command = [os.environ["PROGRAM"], "roll.csv", "--master", "master.csv", "--buyer", "buyer.json"]
     command += ["--lamps", EXAMPLE / "lamps.csv", "--weights", EXAMPLE / "weights.csv"]
-    done = subprocess.run(command, stdout=subprocess.PIPE, text=True)
+    command += [] if length is None else ["--length", str(length)]
+    done = subprocess.run(command, capture_output=True, text=True)
+    assert (done.stderr != "") == (done.returncode == NO_VERDICT), done
     return done.returncode, [re.split(" {2,}", line) for line in done.stdout.splitlines()]
 
 
@@ -184,9 +197,9 @@ def jumbled(rng, roll):
     return roll
 
 
-def check(case, buyer, master, roll):
+def check(case, buyer, master, roll, length=None):
     """Compares one run with the calculation, and returns its exit code."""
-    actual, wanted = run(buyer, master, roll), expected(buyer, master, roll)
+    actual, wanted = run(buyer, master, roll, length), expected(buyer, master, roll, length)
     assert actual == wanted, f"case {case}, for {buyer}:\n{actual}\nbut expected\n{wanted}"
     return actual[0]
 
@@ -208,13 +221,28 @@ def check_random_rolls():
         assert seen == set(VERDICTS.values()), f"every verdict should come up for {kind} buyers"
 
 
+def check_refusals():
+    """A length or a chroma weight gets a roll refused, or else leaves its report as it should be."""
+    rng, codes = random.Random(3), set()
+    master, distances = [0.2] * len(WAVELENGTHS), [0, 0, 0, 0.001, 15, 15.001]
+    for case in range(200):
+        weights = {"lightness": rng.choice([0.5, 2]), "chroma": rng.choice([0.5, 0.99, 1, 1, 1, 2])}
+        buyer = {**EXAMPLE_BUYER, "formula": {"cmc": weights}}
+        read_at = sorted(set(rng.sample(distances, 3)))
+        roll = [(meters, lane, dyed(rng, master, 0.02)) for meters in read_at for lane in LANES]
+        length = rng.choice([None, read_at[-1], rng.choice(distances)])
+        codes.add(check(case, buyer, master, jumbled(rng, roll), length))
+
+    assert codes == {NO_VERDICT, *VERDICTS.values()}, "every outcome should come up"
+
+
 def check_long_roll():
     """One flaw is found among 3,000 readings, which make 9 million pairs for each lamp."""
     master = [0.2] * len(WAVELENGTHS)
     roll = [(meters, lane, master) for meters in range(1000) for lane in LANES]
     roll[2000] = (666, "right", [0.26] * len(WAVELENGTHS))
 
-    code, lines = run(EXAMPLE_BUYER, master, roll)
+    code, lines = run(EXAMPLE_BUYER, master, roll, length=999)
     failures = lines[lines.index(HEADINGS) + 1 :]
     assert code == VERDICTS["redye"]
     assert [row[:2] for row in failures if row[2] == "master"] == [
@@ -224,4 +252,5 @@ def check_long_roll():
 
 
 check_random_rolls()
+check_refusals()
 check_long_roll()
