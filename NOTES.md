@@ -1,11 +1,7 @@
 # Notes
 
 ## Open questions about the spec
-- **What earns "approve for separate rooms"?** The spec doesn't say. Here the buyer may give a second, wider limit beside each limit for approval. A roll that misses a first limit, but keeps within the second ones under every required lamp, is approved for separate rooms. Where there's no second limit, any miss means a redye.
-- **What are the "color weights"?** They're taken to be the observer's x, y and z weights at each wavelength. The other reading, the weights of lightness and chroma in a difference, is supplied too, in the buyer's formula.
-- **Which readings are compared "across the roll"?** Every two, and not just those at the same distance along it, since any two parts of a roll can meet at a seam once it's cut.
-- **Can readings arrive in percent?** They're caught only by a value above 2. If the master and the roll are a black that returns at most 2% at every wavelength, they're judged a hundred times too bright, and a good roll can be sent for redyeing. The alternative is for each file to state its unit.
-- **Will other projects use the library?** Only modules in this one can. `stet add` would need it laid out as a package, with the command in a folder of its own.
+None.
 
 ## Rules that must always hold
 1. A roll is approved only if it passes under every light that the buyer requires.
@@ -18,12 +14,16 @@
 8. A roll whose length is given gets a verdict only if it was read at both ends, and nowhere beyond.
 
 ## Other rules
+- Separate rooms is earned by the buyer's second, wider limit: a roll gets it if it misses a first limit, but keeps within the second ones under every required lamp. Where there's no second limit, any miss means a redye.
+- The spec's "color weights" are the observer's x, y and z.
+- Every two readings are compared, and not just those at the same distance along the roll.
+- The library is for modules of this project. It isn't laid out as a package for `stet add`.
 - A difference is rounded up to a hundredth, after anything under half a millionth is dropped as arithmetic noise. One that equals its limit passes. Limits have at most two decimals.
 - Across the roll, a failing reading is listed once for each lamp, against the reading that's least like it. If several have the same rounded difference from it, that's the first in the roll's file. One odd reading makes all that it's too far from fail against it.
 - CMC's weights for lightness, chroma and hue always come from the master, even between two readings, so their order doesn't matter.
 - The "Worst" line is the failure that's furthest over its approve limit, among those that decided the verdict. A tie goes to the first listed.
 - Failures are listed by the buyer's order of lamps, with those against the master first, and then in the order of the roll's file.
-- A reflectance must be from 0 to 2. That leaves room for fluorescent dyes, and refuses readings in percent, except those of a very deep black. No table may have a negative value.
+- A reflectance is a fraction, and files state no unit. It must be from 0 to 2. That leaves room for fluorescent dyes, and refuses readings in percent, except those of a very deep black. No table may have a negative value.
 - Nothing is interpolated. Wavelengths outside 400 to 700 nm count like any others.
 - A buyer must require at least one lamp, and may name each only once. Names must match exactly. An unknown field in the buyer's file is refused.
 - A required lamp must have exactly one table, and must give a white some X, Y and Z. Other lamps in the file only have to be well formed.

@@ -45,9 +45,11 @@ Each CSV file has a row for each spectrum: its labels, and then a column for eac
 | `--lamps` | `lamp,400,410,…` | one for each lamp, of power on any scale |
 | `--weights` | `weight,400,410,…` | `x`, `y` and `z`: the observer's color matching functions, with no lamp multiplied in |
 
+Files state no unit, so readings in percent are caught only by a value above 2. A very deep black in percent, which returns at most 2% at every wavelength, isn't caught. It's judged a hundred times too bright, and can get the wrong verdict.
+
 Lamp files may be pasted end to end. A later row is a header if it's labeled `lamp`, or if its values are whole numbers, all 300 or more, that rise or fall in equal steps. A row of equal values is a lamp. A header with the first header's wavelengths is skipped, and any other is refused, naming its line.
 
-That rule has a limit. A header with another label still passes for a lamp if its wavelengths go below 300 nm, aren't whole or aren't evenly spaced. The lamps below it are then read at the first header's wavelengths, as is any lamp that's pasted in with no header. And a real lamp that fits the rule is taken for a header, so rename it, or put its power on another scale.
+That rule has a limit. A header with another label still passes for a lamp if its wavelengths go below 300 nm, aren't whole or aren't evenly spaced. The lamps below it are then read at the first header's wavelengths, as is any lamp that's pasted in with no header. And a real lamp that fits the rule is taken for a header, so don't name one `lamp`, and scale an even ramp of power down below 300.
 
 `--buyer` is JSON, as in [example/buyer.json](example/buyer.json). Its `formula` is CMC(l:c), as there, or `"cielab"` for the plain ΔE\*ab. CMC's `lightness` weight must be above 0, and its `chroma` weight at least 1. Each required lamp has a tolerance `from_master` and one `across_roll`. A tolerance has an `approve` limit, and may have a wider one for `separate_rooms`.
 
@@ -101,7 +103,7 @@ The proofs run from the records that `Standard.new` and `Roll.new` are given to 
 - The buyer's weight for lightness has no effect on two colors of the same lightness, and likewise for chroma. So neither forgives an error that's only in hue.
 
 **What gets a verdict.** Proved:
-- A roll is accepted exactly when it has readings, no position is read twice, both edges and the middle are read at each distance, and, if its length is given, it's read at 0 m and at that length and nowhere beyond. A fault in the length is named in the order above. It's judged exactly when every reading has the master's wavelengths.
+- A roll is accepted exactly when it has readings, no position is read twice, both edges and the middle are read at each distance, and, if its length is given, it's read at 0 m and at that length and nowhere beyond. It's judged exactly when every reading has the master's wavelengths. A roll that doesn't fit its length is refused at the position described above.
 - No verdict rests on a master, a required lamp, a color weight or a reading that leaves out part of 400 to 700 nm, or has steps over 10 nm. So every wavelength in that range is within 5 nm of one in the tables.
 - `Standard.new` accepts its tables exactly when the master has that range and step, each required lamp has one table, that table shares its wavelengths with the master and the weights, and it gives a white an X, Y and Z that a float can hold. Any ordinary lamp and weights that overlap do that (values up to 10¹², and both at least 10⁻⁹ at some wavelength).
 - A CSV header is accepted only if its wavelengths are evenly spaced, and the check for a lamp that a buyer names twice misses none.
@@ -111,5 +113,5 @@ The proofs run from the records that `Standard.new` and `Roll.new` are given to 
 - In `Standard.new`, that the cosine in CMC's unit of hue is from -1 to 1.
 
 **Only tested:**
-- The exact numbers, against cases worked by hand, known CMC values and a second calculation in test/reference.py. That compares the exit code and every cell of the report on 1,000 runs, with both formulas and many buyers' weights, lamps and limits. Another 200 runs vary the roll's length and the chroma weight.
+- The exact numbers, against cases worked by hand, CMC reference values and a second calculation in test/reference.py. That compares the exit code and every cell of the report on 1,000 runs, with both formulas and many buyers' weights, lamps and limits. Another 200 runs vary the roll's length and the chroma weight. The CMC reference values in the tests haven't been checked against a printed standard.
 - Telling a pasted header from a lamp, the rest of reading the files and `--length`, the messages, the printed report and the exit codes, and that those parts never panic.
