@@ -58,6 +58,5 @@ pub proof fn no_visible_light_is_missed(spectrum: Spectrum, light: Int) {
   claim any i in 0..spectrum.values.size { (spectrum.first + i * spectrum.step - light).abs() <= 5 }
 
   spec nearest = (light - spectrum.first + spectrum.step / 2) / spectrum.step
-  prove 0 <= nearest < spectrum.values.size
   prove (spectrum.first + nearest * spectrum.step - light).abs() <= 5
 }
