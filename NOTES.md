@@ -12,6 +12,10 @@ None.
 6. Missing or mismatched data gets no verdict: not a missing lamp, an unread edge or a table at other wavelengths.
 7. No roll gets a verdict from tables that leave out part of 400 to 700 nm, or have steps over 10 nm.
 8. A roll whose length is given gets a verdict only if it was read at both ends, and nowhere beyond.
+9. Each piece of a cutting plan has just the verdict that its readings would get as a roll, which is never redye.
+10. All the pieces of a lot would be fully approved together.
+11. Every meter of the roll is in exactly one row of its plan, and no other allowed set of pieces has more meters.
+12. Asking for a plan changes neither the roll's report nor its exit code.
 
 ## Other rules
 - Separate rooms is earned by the buyer's second, wider limit: a roll gets it if it misses a first limit, but keeps within the second ones under every required lamp. Where there's no second limit, any miss means a redye.
@@ -29,5 +33,8 @@ None.
 - A required lamp must have exactly one table, and must give a white some X, Y and Z. Other lamps in the file only have to be well formed.
 - The lamp file's first header must be labeled `lamp`. Only a later one may have another label.
 - Each of the command's options may be given only once.
-- A distance along the roll is in meters, 0 or more, with at most three decimals. So is `--length`, which may be 0, but can't have spaces around it as a CSV cell can.
+- A distance along the roll is in meters, 0 or more, with at most three decimals. So are `--length`, `--cut` and `--max-gap`, which can't have spaces around them as a CSV cell can. Only `--length` may be 0.
 - A fault in a roll's length is named before a position that's read twice or a lane that's unread.
+- A bad or missing option is named before any fault in the files. `--max-gap` with neither `--cut` nor `--length` is refused for the lack of `--cut`.
+- A piece of exactly `--cut`, and a gap of exactly `--max-gap`, are allowed.
+- Two pieces that touch are two rows of the plan, even if they have the same use.
