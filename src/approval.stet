@@ -128,12 +128,7 @@ pub fn judge(standard: Standard, roll: Roll) -> Judgement fails OtherWavelengths
   // The comparisons come in the order of the buyer's lamps, and then of the roll's readings.
   claim if succeeds { is_in_order(result.comparisons, booths, readings) }
 
-  for reading in roll.readings {
-    reading.reflectance.check_coverage("each reading of the roll")
-    if not reading.reflectance.has_wavelengths_of(standard.master) {
-      fail OtherWavelengths { position: reading.position }
-    }
-  }
+  check_wavelengths(standard, roll)
 
   var comparisons = List<Comparison>()
   for at, booth in standard.booths {
@@ -163,6 +158,16 @@ pub fn judge(standard: Standard, roll: Roll) -> Judgement fails OtherWavelengths
   }
 
   Judgement { comparisons }
+}
+
+// Fails unless every reading can be compared with the master.
+pub fn check_wavelengths(standard: Standard, roll: Roll) fails OtherWavelengths | CoverageError {
+  for reading in roll.readings {
+    reading.reflectance.check_coverage("each reading of the roll")
+    if not reading.reflectance.has_wavelengths_of(standard.master) {
+      fail OtherWavelengths { position: reading.position }
+    }
+  }
 }
 
 fn compare_with_master(booth: Booth, readings: [Reading]) -> List<Comparison> {

@@ -9,6 +9,9 @@ pub table Verdict | words: Str {
   redye           | "redye"
 }
 
+// A verdict under which carpet can be sold.
+pub type Grade = Verdict where it != :redye
+
 pub type Limit = Amount where it >= 0
 
 // The largest difference that still gets each verdict.
@@ -19,6 +22,12 @@ pub data Tolerance { approve: Limit, separate_rooms: Limit? = none }
 pub fn Tolerance.verdict(self, total: Amount) -> Verdict {
   if total <= @approve { return :approve }
   if @separate_rooms is some(limit) and total <= limit { :separate_rooms } else { :redye }
+}
+
+// Whether a difference gets this grade or a better one.
+pub fn Tolerance.allows(self, total: Amount, grade: Grade) -> Bool {
+  verdict = @verdict(total)
+  verdict == :approve or verdict == grade
 }
 
 // A lamp under which the buyer wants the roll judged. `across_roll` is between any two readings.

@@ -1,6 +1,7 @@
 // A world for tests in which the observer is color-blind and each of two lamps lights one band.
 // So every sample is a gray, and its lightness under each lamp can be chosen freely.
-import ./buyer { Buyer, Requirement, Tolerance }
+import ./approval { judge }
+import ./buyer { Buyer, Requirement, Tolerance, Verdict }
 import ./color { Lamp, Weights }
 import ./roll { Lane, Meters, Position, Reading, Roll }
 import ./samples { bands }
@@ -43,4 +44,20 @@ pub fn roll_of(samples: [Reflectance]) -> Roll {
     position: Position { meters: Meters(i / 3 * 10), lane: Lane.all[i % 3] },
     reflectance: samples[i],
   }))
+}
+
+// The lightness at one distance, in tenths from the master's. The left edge is off by `left` under
+// the shop's lamp alone.
+pub data Shading { daylight: Tenths, shop: Tenths, left: Tenths }
+pub type Tenths = Int where -11 <= it <= 11
+
+pub fn Shading.samples(self) -> List<Reflectance> {
+  daylight = 50.0 + F64(@daylight) / 10.0
+  [@shop + @left, @shop, @shop].map(shop => sample(daylight, 50.0 + F64(shop) / 10.0))
+}
+
+// Returns the verdict that some of a roll's readings get as a roll of their own.
+pub fn verdict_alone(roll: Roll, is_kept: fn(Meters) -> Bool) -> Verdict {
+  readings = roll.readings.filter(reading => is_kept(reading.position.meters))
+  judge(both_lamps(), Roll.new(readings)).verdict()
 }

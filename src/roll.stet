@@ -130,3 +130,11 @@ fn check_length(readings: [Reading], length: Meters) fails RollError {
     fail :beyond_length(beyond.position)
   }
 }
+
+// Returns each distance at which the roll was read, in rising order.
+pub fn Roll.distances(self) -> List<Meters> {
+  @readings
+    .filter(reading => reading.position.lane == :left)
+    .map(reading => reading.position.meters)
+    .sorted()
+}

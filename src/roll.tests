@@ -14,6 +14,7 @@ test "readings may come in any order" {
     at(0, :middle),
   ]
   expect Roll.new(readings).readings == readings
+  expect Roll.new(readings).distances() == [0, 5]
 }
 
 test "a roll with no readings is refused" { expect Roll.new([]) fails :no_readings }
