@@ -46,6 +46,18 @@ pub fn roll_of(samples: [Reflectance]) -> Roll {
   }))
 }
 
+// Returns a roll that has each lightness in every lane at its distance, and ends at the last.
+pub fn even_roll(lightnesses: [(Meters, F64)]) -> Roll {
+  readings = lightnesses.flat_map(((meters, lightness)) => {
+    Lane.all.map(lane => Reading {
+      position: Position { meters, lane },
+      reflectance: gray(lightness),
+    })
+  })
+
+  Roll.new(readings, lightnesses.last()?.0)
+}
+
 // The lightness at one distance, in tenths from the master's. The left edge is off by `left` under
 // the shop's lamp alone.
 pub data Shading { daylight: Tenths, shop: Tenths, left: Tenths }
