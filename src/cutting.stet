@@ -1,12 +1,13 @@
 // Plans how to cut a roll, and accounts for every meter of it.
 import ./approval { OtherWavelengths }
+import ./lots { Lot, assign_lots }
 import ./pieces { CutRules, best_pieces }
 import ./roll { Length, Meters, Roll }
 import ./spectrum { CoverageError }
 import ./standard { Standard }
 import ./survey { Span, Survey }
 
-pub type Use = approve | separate_rooms | left_over(Reason)
+pub type Use = approve(Lot) | separate_rooms | left_over(Reason)
 
 // Why a stretch is in no piece.
 pub type Reason = unread | off_shade | too_short
@@ -22,7 +23,7 @@ pub data Totals { approve: Length, separate_rooms: Length, left_over: Length }
 
 pub fn Plan.totals(self) -> Totals {
   Totals {
-    approve: @rows.filter(row => row.use is :approve).sum(row => row.meters()),
+    approve: @rows.filter(row => row.use is :approve(_)).sum(row => row.meters()),
     separate_rooms: @rows.filter(row => row.use is :separate_rooms).sum(row => row.meters()),
     left_over: @rows.filter(row => row.use is :left_over(_)).sum(row => row.meters()),
   }
@@ -38,13 +39,14 @@ pub fn plan_cuts(standard: Standard, roll: Roll, rules: CutRules) -> Plan
     fails NoLength | OtherWavelengths | CoverageError {
   if roll.length is none { fail NoLength {} }
   survey = Survey.new(standard, roll)
+  pieces = best_pieces(survey, rules)
+  lots = assign_lots(survey, pieces)
 
   var rows = List<Row>(), at = 0
-  for piece in best_pieces(survey, rules) {
+  for i, piece in pieces {
+    use: Use = if lots[i] is some(lot) { :approve(lot) } else { :separate_rooms }
     rows.append(leftover_rows(survey, rules, Span { start: at, end: piece.span.start }))
-    rows.push(
-      row_for(survey, piece.span, if piece.grade == :approve { :approve } else { :separate_rooms })
-    )
+    rows.push(row_for(survey, piece.span, use))
     at = piece.span.end
   }
 

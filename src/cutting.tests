@@ -14,7 +14,7 @@ test "every meter is in one row and one total" {
   expect plan.rows == [
     left_over(0, 4, :off_shade),
     Row { from: 4, to: 9, use: :separate_rooms },
-    Row { from: 9, to: 19, use: :approve },
+    Row { from: 9, to: 19, use: :approve(1) },
   ]
   expect plan.totals() == Totals { approve: 10, separate_rooms: 5, left_over: 4 }
 }
@@ -33,6 +33,35 @@ test "neighboring stretches with the same word make one row" {
   // Each step passes, but no two do. So the row is longer than the cut, though it has no piece.
   plan = plan_of([(0, 48.5), (3, 49.5), (6, 50.5), (9, 51.5)], CutRules { cut: 5 })
   expect plan.rows == [left_over(0, 9, :too_short)]
+}
+
+// Returns the lots of a roll whose pieces have these lightnesses, with an unread stretch after
+// each.
+fn lots_of(pieces: [(F64, F64)]) -> List<Lot> {
+  var lightnesses = List<(Meters, F64)>()
+  for i, (start, end) in pieces {
+    lightnesses.extend([(Meters(10 * i), start), (Meters(10 * i + 1), end)])
+  }
+
+  rows = plan_of(lightnesses, CutRules { cut: 1 }).rows
+  rows.filter_map(row => if row.use is :approve(lot) { some(lot) } else { none })
+}
+
+test "a piece joins the lowest lot that it matches, and not the nearest" {
+  expect lots_of([(49.1, 49.1), (50.9, 50.9), (50.2, 50.2), (50.8, 50.8)]) == [1, 2, 1, 2]
+}
+
+test "a piece has to match every piece of a lot" {
+  expect lots_of([(50.0, 50.0), (49.1, 49.1), (50.0, 50.0), (50.9, 50.9)]) == [1, 1, 1, 2]
+}
+
+test "a piece has to match a lot with all of its readings" {
+  early = each((49.1, 50.0), (50.0, 49.1))
+  expect lots_of([early, each((50.9, 50.0), (50.0, 50.9))]) == [1, 2]
+}
+
+test "a piece for separate rooms neither starts a lot nor closes one" {
+  expect lots_of([(51.5, 51.5), (49.1, 49.1), (51.5, 51.5), (49.1, 49.1)]) == [1, 1]
 }
 
 test "a roll of length 0 has no rows" {

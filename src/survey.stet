@@ -41,6 +41,16 @@ pub fn Survey.verdict(self, span: Span) -> Verdict {
   if span.end < @separate_rooms_stops[span.start] { :separate_rooms } else { :redye }
 }
 
+// Whether every reading of one span is close enough to every reading of the other for full
+// approval.
+pub fn Survey.can_meet(self, one: Span, other: Span) -> Bool {
+  @sections[one.start..=one.end].all(section => {
+    @sections[other.start..=other.end].all(
+      beside => are_alike(@standard.booths, section, beside, :approve)
+    )
+  })
+}
+
 fn section_at(standard: Standard, roll: Roll, meters: Meters) -> Section {
   readings = roll.readings.filter(reading => reading.position.meters == meters)
   colors = standard.booths.map(booth => {
