@@ -1,12 +1,12 @@
 import ./grays { both_lamps, even_roll }
-import ./roll { Meters }
+import ./roll { Meters, meters_text }
 
 // Returns the pieces of a roll that has these lightnesses at these distances.
 fn cuts(lightnesses: [(Meters, F64)], cut: PositiveMeters, max_gap: PositiveMeters = 5) -> Text {
   survey = Survey.new(both_lamps(), even_roll(lightnesses))
   pieces = best_pieces(survey, CutRules { cut, max_gap }).map(piece => {
-    from = survey.distances[piece.span.start].text().without_trailing_zeros()
-    to = survey.distances[piece.span.end].text().without_trailing_zeros()
+    from = meters_text(survey.distances[piece.span.start])
+    to = meters_text(survey.distances[piece.span.end])
     "{from}-{to} {piece.grade.name}"
   })
 

@@ -1,8 +1,10 @@
-// Writes a judgement out for a colorist to read.
+// Writes a judgement and a cutting plan out for a colorist to read.
 import printf
 import unicode
 import ./approval { Comparison, Judgement }
 import ./buyer { Tolerance }
+import ./cutting { Plan, Use }
+import ./roll { meters_text }
 
 pub fn write(judgement: Judgement) -> Text {
   var report = "Verdict: {judgement.verdict().words}\n"
@@ -79,4 +81,32 @@ fn direction(comparison: Comparison) -> Text {
   // A limit near zero can fail a difference whose parts all round to nothing.
   if shifts.is_empty() { return "off by under 0.01 each way" }
   shifts.map(shift => "{shift.amount} {shift.direction.name}").join(", ")
+}
+
+pub fn write_plan(plan: Plan) -> Text {
+  var rows: List<List<Text>> = [["from", "to", "meters", "use", "lot"]]
+  for row in plan.rows {
+    lot = if row.use is :approve(number) { "{number}" } else { "-" }
+    rows.push([
+      meters_text(row.from),
+      meters_text(row.to),
+      meters_text(row.meters()),
+      use_words(row.use),
+      lot,
+    ])
+  }
+
+  totals = plan.totals()
+  "Cutting plan\n{unicode.format_table(rows, [:right, :right, :right])}"
+    + "Total: {meters_text(totals.approve)} m approve, "
+    + "{meters_text(totals.separate_rooms)} m separate rooms, "
+    + "{meters_text(totals.left_over)} m left over\n"
+}
+
+table use_words(use: Use) -> Str {
+  :approve(_)            => "approve"
+  :separate_rooms        => "separate rooms"
+  :left_over(:unread)    => "unread"
+  :left_over(:off_shade) => "off shade"
+  :left_over(:too_short) => "too short"
 }

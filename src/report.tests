@@ -1,7 +1,9 @@
 import ./approval { judge }
 import ./buyer { Buyer, Requirement }
 import ./color { Lamp }
-import ./grays { both_lamps, gray, requirement, roll_of, sample, standard_for }
+import ./cutting { plan_cuts }
+import ./grays { both_lamps, even_roll, gray, requirement, roll_of, sample, standard_for }
+import ./pieces { CutRules }
 import ./samples { band_weights, even_lamp }
 import ./standard { Standard }
 
@@ -54,4 +56,26 @@ test "a lamp's name can't add a line to the report, or a code for the terminal" 
   expect report.starts_with("Verdict: redye\n")
   expect report.lines().size == 12
   expect report.bytes.all(byte => byte >= ' ' or byte == '\n')
+}
+
+test "a plan has a row for each piece and each stretch that's left over" {
+  roll = even_roll([(0, 53.0), (4, 51.1), (14, 50.0), (60, 50.0)])
+  expect write_plan(plan_cuts(both_lamps(), roll, CutRules { cut: 10, max_gap: 50 })) == """
+    Cutting plan
+    from  to  meters  use             lot
+       0   4       4  off shade       -
+       4  14      10  separate rooms  -
+      14  60      46  approve         1
+    Total: 46 m approve, 10 m separate rooms, 4 m left over
+
+    """
+}
+
+test "a roll of length 0 has the header and totals of 0" {
+  expect write_plan(plan_cuts(both_lamps(), even_roll([(0, 50.0)]), CutRules { cut: 1 })) == """
+    Cutting plan
+    from  to  meters  use  lot
+    Total: 0 m approve, 0 m separate rooms, 0 m left over
+
+    """
 }

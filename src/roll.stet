@@ -7,10 +7,12 @@ pub type Lane = left | middle | right
 pub type Meters = Length where it >= 0
 pub type Length = Decimal(3)
 
+pub fn meters_text(meters: Length) -> Text { meters.text().without_trailing_zeros() }
+
 pub data Position { meters: Meters, lane: Lane }
 
 pub Position is Shown {
-  fn text(self) -> Text { "{@meters.text().without_trailing_zeros()} m {@lane.name}" }
+  fn text(self) -> Text { "{meters_text(@meters)} m {@lane.name}" }
 }
 
 pub data Reading { position: Position, reflectance: Reflectance }
