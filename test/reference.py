@@ -1,7 +1,8 @@
 #!/usr/bin/env python3
-"""Checks the built program against a second, plain calculation, and then runs a very long roll.
+"""Checks the built program against a second, plain calculation, and then runs very long rolls.
 
-The calculation goes through XYZ and hue angles, as a textbook does and the library doesn't.
+The calculation goes through XYZ and hue angles, as a textbook does and the library doesn't. It
+finds a cutting plan by trying every set of pieces.
 """
 import csv
 import json
@@ -10,7 +11,9 @@ import os
 import random
 import re
 import subprocess
+import time
 from collections import namedtuple
+from functools import cache
 from pathlib import Path
 
 EXAMPLE = Path(__file__).resolve().parent.parent / "example"
@@ -19,6 +22,7 @@ LANES = ["left", "middle", "right"]
 VERDICTS = {"approve": 0, "separate rooms": 3, "redye": 4}
 NO_VERDICT = 2
 HEADINGS = ["lamp", "position", "against", "difference", "limits", "verdict", "direction"]
+LEFTOVERS = ["unread", "off shade", "too short"]
 WORDS = [("lighter", "darker"), ("redder", "greener"), ("yellower", "bluer")]
 
 
@@ -84,7 +88,7 @@ def compare(buyer, master, roll):
     for requirement in buyer["requirements"]:
         lamp = requirement["lamp"]
         standard = lab(lamp, master)
-        colors = {f"{meters} m {lane}": lab(lamp, values) for meters, lane, values in roll}
+        colors = {f"{meters:g} m {lane}": lab(lamp, values) for meters, lane, values in roll}
         for kind, references in ("from_master", {"master": standard}), ("across_roll", colors):
             limits = [round(limit * 100) for limit in requirement[kind].values()]
             for position, color in colors.items():
@@ -145,7 +149,78 @@ def expected(buyer, master, roll, length):
     return VERDICTS[verdict], lines
 
 
-def run(buyer, master, roll, length):
+# The ends are in meters. The tests use only quarters of a meter, which a float holds exactly.
+Row = namedtuple("Row", "start end use lot", defaults=["-"])
+
+
+def meters_of(rows, *uses):
+    return sum(row.end - row.start for row in rows if row.use in uses)
+
+
+def piece_sets(pieces, start=0):
+    """Yields every set of these pieces in which none overlap, each in order from 0 m."""
+    yield []
+    for piece in pieces:
+        if piece.start >= start:
+            yield from ([piece, *rest] for rest in piece_sets(pieces, piece.end))
+
+
+def rank(pieces):
+    saved, approved = meters_of(pieces, "approve", "separate rooms"), meters_of(pieces, "approve")
+    return saved, approved, -len(pieces), [(-piece.start, piece.end) for piece in pieces]
+
+
+def plan_rows(buyer, master, roll, cut, max_gap):
+    @cache
+    def verdict(*rows):
+        readings = [one for one in roll if any(row[0] <= one[0] <= row[1] for row in rows)]
+        return max(map(verdict_of, compare(buyer, master, readings)), key=VERDICTS.get)
+
+    distances = sorted({meters for meters, _, _ in roll})
+    stretches = list(zip(distances, distances[1:]))
+    allowed = [
+        Row(start, end, verdict((start, end)))
+        for start in distances
+        for end in distances
+        if end - start >= cut
+        and all(b - a <= max_gap for a, b in stretches if start <= a < end)
+        and verdict((start, end)) != "redye"
+    ]
+
+    pieces, lots = max(piece_sets(allowed), key=rank), []
+    for i, piece in enumerate(pieces):
+        if piece.use == "approve":
+            lots.append([])
+            number, lot = next(
+                (number, lot) for number, lot in enumerate(lots, 1) if verdict(*lot, piece) == "approve"
+            )
+            lot.append(piece)
+            pieces[i] = piece._replace(lot=str(number))
+
+    leftovers = []
+    for a, b in stretches:
+        if any(piece.start <= a < piece.end for piece in pieces):
+            continue
+        shade = "off shade" if verdict((a, b)) == "redye" else "too short"
+        word = "unread" if b - a > max_gap else shade
+        if leftovers and leftovers[-1][1:3] == (a, word):
+            a = leftovers.pop().start
+        leftovers.append(Row(a, b, word))
+    return sorted(pieces + leftovers)
+
+
+def plan_lines(rows):
+    """Returns the cells of each line that a plan adds to the report."""
+    lines = [[""], ["Cutting plan"], ["from", "to", "meters", "use", "lot"]]
+    for start, end, use, lot in rows:
+        lines.append([f"{start:g}", f"{end:g}", f"{end - start:g}", use, lot])
+    approved, separate = meters_of(rows, "approve"), meters_of(rows, "separate rooms")
+    left = meters_of(rows, *LEFTOVERS)
+    total = f"Total: {approved:g} m approve, {separate:g} m separate rooms, {left:g} m left over"
+    return [*lines, [total]]
+
+
+def run(buyer, master, roll, length, options=()):
     """Returns the program's exit code and report, in the form above."""
     Path("buyer.json").write_text(json.dumps(buyer))
     with open("master.csv", "w") as file:
@@ -157,9 +232,13 @@ def run(buyer, master, roll, length):
     command = [os.environ["PROGRAM"], "roll.csv", "--master", "master.csv", "--buyer", "buyer.json"]
     command += ["--lamps", EXAMPLE / "lamps.csv", "--weights", EXAMPLE / "weights.csv"]
     command += [] if length is None else ["--length", str(length)]
-    done = subprocess.run(command, capture_output=True, text=True)
+    done = subprocess.run([*command, *options], capture_output=True, text=True)
     assert (done.stderr != "") == (done.returncode == NO_VERDICT), done
-    return done.returncode, [re.split(" {2,}", line) for line in done.stdout.splitlines()]
+
+    # Only a plan's rows may be indented, since their first column is aligned right.
+    report, title, plan = done.stdout.partition("Cutting plan\n")
+    lines = (report + title).splitlines() + [line.lstrip() for line in plan.splitlines()]
+    return done.returncode, [re.split(" {2,}", line) for line in lines]
 
 
 def dyed(rng, base, strength):
@@ -236,6 +315,58 @@ def check_refusals():
     assert codes == {NO_VERDICT, *VERDICTS.values()}, "every outcome should come up"
 
 
+def drifting_roll(rng, master):
+    """Returns a roll whose shade wanders along its length, with now and then a flaw in one lane."""
+    roll, meters, shade = [], 0, master
+    drift, steps = rng.choice([0.01, 0.02, 0.03]), rng.choice([[1], [1, 2], [0.25, 1, 2.5, 5, 5.25]])
+    for _ in range(rng.choice([1, 2, 6, 8, 10, 10, 11, 11])):
+        shade = dyed(rng, rng.choice([master, shade, shade]), drift)
+        for lane in LANES:
+            roll.append((meters, lane, dyed(rng, shade, 0.2 if rng.random() < 0.01 else 0.002)))
+        meters += rng.choice(steps)
+    return roll
+
+
+def check_plans():
+    # This buyer is lax about the master and strict across the roll, which makes for many lots.
+    limits = {"from_master": {"approve": 3}, "across_roll": {"approve": 0.5, "separate_rooms": 0.7}}
+    fitter = {"formula": "cielab", "requirements": [{"lamp": lamp, **limits} for lamp in LAMPS]}
+
+    rng, seen = random.Random(4), set()
+    for case in range(400):
+        master = dyed(rng, [0.2] * len(WAVELENGTHS), 1)
+        buyer = rng.choice([EXAMPLE_BUYER, fitter, fitter, random_buyer(rng)])
+        roll = drifting_roll(rng, master)
+        length, cut, max_gap = roll[-1][0], rng.choice([0.25, 1, 2, 3]), rng.choice([None, 2.5, 9])
+        options = ["--cut", str(cut)] + ([] if max_gap is None else ["--max-gap", str(max_gap)])
+        rng.shuffle(roll)
+
+        rows = plan_rows(buyer, master, roll, cut, max_gap or 5)
+        code, report = expected(buyer, master, roll, length)
+        actual, wanted = run(buyer, master, roll, length, options), (code, report + plan_lines(rows))
+        assert actual == wanted, f"case {case}, with {options}:\n{actual}\nbut expected\n{wanted}"
+        seen.update(cell for row in rows for cell in (row.use, row.lot))
+
+    assert seen >= {"approve", "separate rooms", *LEFTOVERS, "3"}, "every use should come up"
+
+
+def check_long_plans():
+    """3,000 readings are planned under three lamps within five seconds, whatever their shade does."""
+    master = [0.2] * len(WAVELENGTHS)
+    for name, level_at, approved in [
+        ("even", lambda meters: 0.2, 999),
+        ("drifting", lambda meters: 0.194 + meters * 1.2e-5, 999),
+        ("striped", lambda meters: [0.2, 0.2, 0.26][meters % 3], 333),
+    ]:
+        roll = [(m, lane, [level_at(m)] * len(WAVELENGTHS)) for m in range(1000) for lane in LANES]
+        began = time.monotonic()
+        _, lines = run(EXAMPLE_BUYER, master, roll, 999, ["--cut", "1"])
+        seconds = time.monotonic() - began
+        total = f"Total: {approved} m approve, 0 m separate rooms, {999 - approved} m left over"
+        assert lines[-1] == [total], f"{name}: {lines[-1]}"
+        assert seconds < 5, f"the {name} roll took {seconds:.1f} s"
+
+
 def check_long_roll():
     """One flaw is found among 3,000 readings, which make 9 million pairs for each lamp."""
     master = [0.2] * len(WAVELENGTHS)
@@ -254,3 +385,5 @@ def check_long_roll():
 check_random_rolls()
 check_refusals()
 check_long_roll()
+check_plans()
+check_long_plans()
