@@ -1,6 +1,6 @@
 # Carpet shade approval
 
-Judges a roll of dyed carpet against a master sample under each lamp that the buyer requires, to catch a roll that matches in daylight and differs in the showroom. Every reading is compared with the master and with every other reading. The verdict is **approve**, **approve for separate rooms** or **redye**, and each failure has its lamp, its position and the direction of the error.
+Judges a roll of dyed carpet against a master sample under each lamp that the buyer requires, to catch a roll that matches in daylight and differs in the showroom. Every reading is compared with the master and with every other reading. The verdict is **approve**, **approve for separate rooms** or **redye**, and each failure has its lamp, its position and the direction of the error. It can also plan the cuts that save the most of a roll.
 
 It's a Stet library, with a small command that drives it.
 
@@ -33,6 +33,33 @@ The exit code is 0 to approve, 3 for separate rooms, 4 to redye, and 2 if there'
 **Give the roll's length if you know it,** as in `--length 30`, written like a distance in the roll's file. The roll must then have been read at 0 m and at exactly that length, and nowhere beyond. A refusal names the first of these that applies: `0 m left` unread, the left edge at that length unread, or the file's first reading beyond it. Gaps between readings aren't limited, so rows that are lost from between the ends can still go unnoticed.
 
 **Without `--length`, a file that's cut short can be approved.** roll-edges.csv is, if its last three rows are lost.
+
+## Cutting plans
+
+`--cut` gives the shortest piece that the buyer takes, and asks for a plan. It needs `--length`. This roll starts too light, and then drifts:
+
+    ../tmp/main roll-drift.csv --master master.csv --lamps lamps.csv --weights weights.csv --buyer buyer.json --length 60 --cut 10
+
+The report and the exit code are still those of the whole roll, which is a redye. The plan follows them:
+
+    Cutting plan
+    from  to  meters  use             lot
+       0   4       4  off shade       -
+       4  14      10  separate rooms  -
+      14  34      20  approve         1
+      34  49      15  approve         2
+      49  60      11  unread          -
+    Total: 35 m approve, 10 m separate rooms, 15 m left over
+
+**A piece** runs from one distance that was read to a later one, and has every reading between, both ends included. Its verdict is the one that those readings would get as a roll of their own, and is never redye. It's at least `--cut` long, and has no unread stretch longer than `--max-gap`, which is 5 unless given. Both options are written like `--length`, and must be above 0. `--max-gap` needs `--cut`.
+
+**A flaw between two readings can't be seen.** A piece is judged only where it was read, so a streak between 14 m and 19 m above would be sold as approved. To lower that risk, read more often and give a smaller `--max-gap`.
+
+**The plan** has the most meters, then the most that are fully approved, and then the fewest pieces. If plans still tie, the first piece where they differ decides: the earlier start wins, and then the later end.
+
+**Pieces of the same lot may be laid side by side.** Going from 0 m, each fully approved piece joins the lowest-numbered lot with which it would still be fully approved, or else starts the next. A piece for separate rooms has no lot.
+
+**What's left over** is named for each stretch between two neighboring distances. It's `unread` if it's longer than `--max-gap`, or else `off shade` if the six readings at its ends would get redye on their own, or else `too short`. Neighbors with the same word make one row. So a `too short` row can be longer than `--cut`, where the shade drifts too fast for any piece.
 
 ## The files
 
@@ -79,7 +106,20 @@ pub fn print_verdict(master: Str, lamps: Str, weights: Str, buyer: Str, roll: St
 
 One `Standard` can judge many rolls. The readers are optional: `Spectrum`, `Lamp`, `Weights`, `Buyer` and `Reading` are plain records, and `Roll.new` takes a list of readings. It and `read_roll` take the roll's length as an optional second argument. `judgement.comparisons` has the differences that passed too.
 
-The library refuses what the command does. `Standard.new` and `judge` fail on too little of the spectrum, and `Roll.new` on a roll that doesn't fit its length. A chroma weight below 1 isn't a `ChromaWeight`, so no `Buyer` can hold one: `ChromaWeight.of` returns none for it.
+For a cutting plan, read the roll with its length:
+
+```stet
+import ./cutting { plan_cuts }
+import ./pieces { CutRules }
+
+pub fn print_plan(standard: Standard, roll: Str) {
+  plan = plan_cuts(standard, read_roll(roll, 60), CutRules { cut: 10 })
+  for row in plan.rows { Console.print("{row.from} to {row.to}: {row.use}") }
+  Console.print("{plan.totals().left_over} m left over")
+}
+```
+
+The library refuses what the command does. `Standard.new` and `judge` fail on too little of the spectrum, and `Roll.new` on a roll that doesn't fit its length. A chroma weight below 1 isn't a `ChromaWeight`, so no `Buyer` can hold one: `ChromaWeight.of` returns none for it. Likewise `CutRules` can't hold a `cut` or a `max_gap` that isn't above 0. `plan_cuts` fails on a roll with no length, and on any that `judge` refuses.
 
 Time grows with the square of the number of readings. Under three lamps, 3,000 took a quarter of a second and 30,000 took 24 seconds.
 

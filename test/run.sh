@@ -3,12 +3,13 @@
 set -e
 example=$(dirname "$0")/../example
 
-# Judges a roll, saves the report in the file out, and checks the exit code.
+# Judges a roll with any further options, saves the report in the file out, and checks the exit code.
 expect_exit() {
-  code=0
-  "$PROGRAM" "$example/$2" --master "$example/master.csv" --lamps "$example/lamps.csv" \
+  wanted=$1 roll=$2 code=0
+  shift 2
+  "$PROGRAM" "$example/$roll" "$@" --master "$example/master.csv" --lamps "$example/lamps.csv" \
     --weights "$example/weights.csv" --buyer "$example/buyer.json" > out 2> err || code=$?
-  [ "$code" = "$1" ] || { echo "$2: expected exit code $1, but got $code: $(cat out err)"; exit 1; }
+  [ "$code" = "$wanted" ] || { echo "$roll: expected exit code $wanted, but got $code: $(cat out err)"; exit 1; }
 }
 
 expect_line() {
@@ -27,6 +28,12 @@ expect_exit 4 roll-showroom.csv
 expect_line 'Verdict: redye'
 expect_line 'Worst: 0 m right against master under showroom is [0-9.]* redder, .*'
 expect_line 'daylight  *0\.0[0-9]  *0\.0[0-9]'
+
+# This is the plan that README.md shows.
+expect_exit 4 roll-drift.csv --length 60 --cut 10
+sed -n '/^    Cutting plan$/,/^    Total: /s/^    //p' "$example/../README.md" > shown
+sed -n '/^Cutting plan$/,$p' out | diff shown -
+expect_line 'Cutting plan'
 
 expect_exit 2 missing.csv
 [ ! -s out ]
