@@ -40,7 +40,7 @@ pub proof fn opposite_errors_add_up(standard: Standard, roll: Roll, lamp: Size, 
   }
 }
 
-spec fn limit_for(verdict: Verdict, tolerance: Tolerance) -> Amount {
+pub spec fn limit_for(verdict: Verdict, tolerance: Tolerance) -> Amount {
   if verdict == :approve { tolerance.approve } else { widest(tolerance) }
 }
 

@@ -1,21 +1,23 @@
 // The terms in which this module states its claims. None of this runs.
 part of approval
 
-spec fn color_in(booth: Booth, reading: Reading) -> Color {
+pub spec fn color_in(booth: Booth, reading: Reading) -> Color {
   booth.light.cielab(reading.reflectance)
 }
 
-spec fn off_master(booth: Booth, reading: Reading) -> Amount {
+pub spec fn off_master(booth: Booth, reading: Reading) -> Amount {
   booth.scale.distance(booth.master, color_in(booth, reading))
 }
 
-spec fn apart(booth: Booth, one: Reading, other: Reading) -> Amount {
+pub spec fn apart(booth: Booth, one: Reading, other: Reading) -> Amount {
   booth.scale.distance(color_in(booth, other), color_in(booth, one))
 }
 
-spec fn widest(tolerance: Tolerance) -> Amount { tolerance.separate_rooms else tolerance.approve }
+pub spec fn widest(tolerance: Tolerance) -> Amount {
+  tolerance.separate_rooms else tolerance.approve
+}
 
-spec fn is_within(
+pub spec fn is_within(
   booth: Booth,
   readings: [Reading],
   from_master: Amount,

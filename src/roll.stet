@@ -17,6 +17,11 @@ pub Position is Shown {
 
 pub data Reading { position: Position, reflectance: Reflectance }
 
+// A part of a roll, which has the readings at both of its ends.
+pub data Stretch { from: Meters, to: Meters }
+
+pub spec fn Stretch.has(self, reading: Reading) -> Bool { @from <= reading.position.meters <= @to }
+
 pub type RollError =
   | no_readings
   | read_twice(Position)
@@ -133,8 +138,23 @@ fn check_length(readings: [Reading], length: Meters) fails RollError {
   }
 }
 
+// Whether these are all the distances at which the roll was read, in rising order.
+pub spec fn Roll.is_read_at_just(self, distances: [Meters]) -> Bool {
+  distances.size > 0
+    and (every j in 0..distances.size {
+      every i in 0..j { distances[i] < distances[j] }
+    })
+    and (every reading in @readings { distances.has(reading.position.meters) })
+    and every meters in distances {
+      any reading in @readings { reading.position.meters == meters }
+    }
+}
+
 // Returns each distance at which the roll was read, in rising order.
 pub fn Roll.distances(self) -> List<Meters> {
+  claim never panics
+  claim @is_read_at_just(result)
+
   @readings
     .filter(reading => reading.position.lane == :left)
     .map(reading => reading.position.meters)
