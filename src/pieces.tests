@@ -1,5 +1,5 @@
 import ./grays { both_lamps, even_roll }
-import ./roll { Meters, meters_text }
+import ./roll { meters_text }
 
 // Returns the pieces of a roll that has these lightnesses at these distances.
 fn cuts(lightnesses: [(Meters, F64)], cut: PositiveMeters, max_gap: PositiveMeters = 5) -> Text {

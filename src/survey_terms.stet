@@ -53,6 +53,11 @@ pub spec fn readings_match(standard: Standard, one: Reading, other: Reading, gra
   }
 }
 
+// The stretch between two of the survey's distances, for any indexes.
+pub spec fn Survey.between(self, start: Int, end: Int) -> Stretch {
+  Stretch { from: @distances.get(start) else 0, to: @distances.get(end) else 0 }
+}
+
 // Whether `alone` has all the roll's readings in this stretch, and no others.
 pub spec fn has_just(alone: Roll, roll: Roll, stretch: Stretch) -> Bool {
   (every one in alone.readings {
