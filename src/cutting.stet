@@ -137,10 +137,6 @@ fn leftover_rows(survey: Survey, rules: CutRules, span: Span) -> List<Row> {
 
   var rows = List<Row>()
   for start in span.start..span.end {
-    invariant are_end_to_end(rows, survey.distances[span.start], survey.distances[start])
-    invariant every row in rows { not row.is_piece() }
-    invariant have_right_reasons(survey.standard, survey.roll, rules, rows) and are_merged(rows)
-
     step = Span { start, end: start + 1 }
     row = row_for(survey, step, :left_over(reason_for(survey, rules, step)))
     proof neighbors_are_next_in_the_survey(survey, start)

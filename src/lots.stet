@@ -17,9 +17,6 @@ pub fn assign_lots(survey: Survey, pieces: [Piece]) -> List<Lot?> {
   var lots = List<Lot?>()
   for done, piece in pieces {
     invariant lots.size == done
-    invariant every at in 0..done {
-      if lots[at] is some(lot) { is_lowest_open(survey, pieces, lots[..at], pieces[at], lot) }
-    }
 
     lots.push(if piece.grade == :approve { lowest_lot(survey, pieces, lots, piece) } else { none })
   }

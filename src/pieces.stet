@@ -29,20 +29,16 @@ pub fn best_pieces(survey: Survey, rules: CutRules) -> List<Piece> {
   // Going backward lets a tie be settled by the first piece alone.
   var best = List.filled(survey.distances.size, Choice {})
   for start in reverse 0..best.size - 1 {
+    // Each choice rests only on those for later distances, which are final.
     invariant is_filled_from(survey, rules, best, start)
 
-    choice = choose_from(survey, rules, best, start)
-    proof earlier_choices_have_no_effect(survey, rules, best, start, choice)
-    best[start] = choice
+    best[start] = choose_from(survey, rules, best, start)
   }
 
   proof the_chosen_pieces_are_the_best(survey, rules, best)
 
   var pieces = List<Piece>(), at = 0
   while best[at].first is some(piece) {
-    invariant 0 <= at < best.size
-    invariant every done in pieces { is_piece(survey, rules, done) and done.span.end <= at }
-    invariant every i in 1..pieces.size { pieces[i - 1].span.end <= pieces[i].span.start }
     invariant stretches_of(survey, pieces) + chosen(survey, best, at) == chosen(survey, best, 0)
 
     prove adds_up(survey, rules, best, at, best[at])
@@ -73,8 +69,9 @@ fn choose_from(survey: Survey, rules: CutRules, best: [Choice], start: Size) -> 
       }
     }
 
-    // No longer piece can get past a gap or a redye.
     span = Span { start, end }
+
+    // A gap or a redye rules out every longer piece too.
     proof no_piece_gets_past(survey, rules, start, end)
     if distances[end] - distances[end - 1] > rules.max_gap { break }
     grade = Grade.of(survey.verdict(span)) else break

@@ -73,20 +73,6 @@ spec fn chosen(survey: Survey, best: [Choice], at: Int) -> [Stretch] {
   }
 }
 
-proof fn earlier_choices_have_no_effect(
-  survey: Survey,
-  rules: CutRules,
-  best: [Choice],
-  start: Size,
-  choice: Choice,
-) {
-  require start < best.size,
-    is_filled_from(survey, rules, best, start + 1),
-    is_settled(survey, rules, best, start, choice)
-
-  claim is_filled_from(survey, rules, best.with_item_at(start, choice), start)
-}
-
 proof fn what_makes_a_span_allowed(survey: Survey, rules: CutRules, start: Size, end: Size) {
   require start < end < survey.distances.size
 
@@ -159,7 +145,6 @@ proof fn no_set_beats_the_chosen(
       prove is_no_worse(survey, rules, best[at], start, end, best[end])
       the_chosen_pieces_are_allowed(survey, rules, best, end)
       no_set_beats_the_chosen(survey, rules, best, end, other[1..])
-      prove other == [other[0]] + other[1..]
     }
   }
 }

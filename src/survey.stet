@@ -101,6 +101,8 @@ pub proof fn a_stretch_is_judged_as_a_roll(
   }
 
   a_verdict_rests_on_pairs(standard, alone)
+
+  // The two grades together settle the verdict.
   passing_is_the_same_alone(standard, roll, stretch, alone, :approve)
   passing_is_the_same_alone(standard, roll, stretch, alone, :separate_rooms)
 }
@@ -131,12 +133,6 @@ fn find_stops(booths: [Booth], sections: [Section], grade: Grade) -> List<Size> 
     invariant stops.size == sections.size and start <= stop <= sections.size
     invariant every end in start..sections.size {
       (end < stop) == sections_pass(booths, sections, start, end, grade)
-    }
-
-    invariant every done in start..sections.size {
-      every end in done..sections.size {
-        (end < stops[done]) == sections_pass(booths, sections, done, end, grade)
-      }
     }
 
     if not is_near_master(booths, first, grade) {

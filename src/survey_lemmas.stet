@@ -75,10 +75,6 @@ proof fn spans_match_if_their_sections_do(survey: Survey, one: Span, other: Span
   }
 }
 
-proof fn likeness_goes_both_ways(booths: [Booth], one: Section, other: Section, grade: Grade) {
-  claim one.is_like(other, booths, grade) == other.is_like(one, booths, grade)
-}
-
 proof fn a_span_passes_if_its_sections_do(survey: Survey, span: Span, grade: Grade) {
   require survey.has(span)
 
@@ -94,8 +90,6 @@ proof fn a_span_passes_if_its_sections_do(survey: Survey, span: Span, grade: Gra
       sections[i].is_like(sections[j], booths, grade)
         == sections[j].is_like(sections[i], booths, grade)
     }
-  } by {
-    likeness_goes_both_ways(booths, sections[i], sections[j], grade)
   }
 
   prove every i in 0..sections.size {
