@@ -56,6 +56,7 @@ pub fn plan_cuts(standard: Standard, roll: Roll, rules: CutRules) -> Plan
       reading.reflectance.has_wavelengths_of(standard.master)
     })
 
+  // The rows go to the roll's length, and their pieces are the best that are allowed.
   claim if succeeds { roll.length == result.length() }
   claim if succeeds {
     is_best_set(standard, roll, rules, stretches(result.pieces()))
@@ -89,15 +90,12 @@ fn piece_rows(survey: Survey, pieces: [Piece]) -> List<Row> {
 
   lots = assign_lots(survey, pieces)
   List.filled_by(pieces.size, i => {
-    row_for(
-      survey,
-      pieces[i].span,
-      if lots[i] is some(lot) { :approve(lot) } else { :separate_rooms },
-    )
+    use: Use = if lots[i] is some(lot) { :approve(lot) } else { :separate_rooms }
+    row_for(survey, pieces[i].span, use)
   })
 }
 
-// Returns the pieces' rows, with those for what's left over around them.
+// `sold` has each piece's row. Returns those, with the rows for what's left over around them.
 fn fill_in(survey: Survey, rules: CutRules, pieces: [Piece], sold: [Row]) -> List<Row> {
   spec distances = survey.distances
 
