@@ -121,11 +121,11 @@ pub fn print_plan(standard: Standard, roll: Str) {
 
 The library refuses what the command does. `Standard.new` and `judge` fail on too little of the spectrum, and `Roll.new` on a roll that doesn't fit its length. A chroma weight below 1 isn't a `ChromaWeight`, so no `Buyer` can hold one: `ChromaWeight.of` returns none for it. Likewise `CutRules` can't hold a `cut` or a `max_gap` that isn't above 0. `plan_cuts` fails on a roll with no length, and on any that `judge` refuses.
 
-Time grows with the square of the number of readings. Under three lamps, 3,000 took a quarter of a second and 30,000 took 24 seconds.
+Time grows with the square of the number of readings. Under three lamps, 3,000 took a quarter of a second and 30,000 took 24 seconds. With a cutting plan, they took 0.6 and 51 seconds.
 
 ## What's proved, and what's tested
 
-The proofs run from the records that `Standard.new` and `Roll.new` are given to the `Judgement` that `judge` returns. That those records match the files is only tested. The proofs cover every call that returns, and allow for floating-point rounding.
+The proofs run from the records that `Standard.new` and `Roll.new` are given to the `Judgement` that `judge` returns and the `Plan` that `plan_cuts` returns. That those records match the files is only tested. The proofs cover every call that returns, and allow for floating-point rounding.
 
 **The verdict.** Proved:
 - A roll is approved exactly when, under every lamp that the buyer requires, every reading is within the limit from the master and every two readings are within the limit across the roll. It's sent for redyeing exactly when one of those is beyond the widest limit that the buyer gave for it.
@@ -133,6 +133,14 @@ The proofs run from the records that `Standard.new` and `Roll.new` are given to 
 - Each failure has the lamp and the positions at which its difference was measured, and every reading that's over a limit is among the failures. They come in the order of the buyer's lamps and then of the readings. Across the roll, each is against the first of the readings that are least like it.
 - The worst failure is, of those that decided the verdict, the first that's furthest over its approve limit.
 - Identical readings have zero difference, and a roll that's identical to the master is approved.
+
+**Cutting plans.** Proved:
+- Each piece has the verdict that `judge` gives its readings alone, which is never redye. It begins and ends where the roll was read, is at least `cut` long, and has no gap over `max_gap`.
+- The readings of a lot's pieces are fully approved together. Each approved piece is in the lowest-numbered lot whose earlier pieces all match it, and no other piece has a lot.
+- No other allowed set of pieces is better by the order above: meters, approved meters, fewest pieces, and then the earlier start and the later end.
+- Every meter from 0 to the roll's length is in exactly one row. Each stretch that's left over has the first word that applies, and no two neighboring rows are left over for the same reason.
+- The three totals add up to the roll's length, and the first two to the meters in pieces. How those two are split is only tested.
+- A roll gets a plan exactly when its length is given and it gets a verdict.
 
 **Colors and differences.** Proved:
 - Each color is worked out by the CIELAB formula, from the supplied lamp of that name and the supplied color weights. The claim writes that formula out again, so it guards against a later slip. That it's the right formula is only tested.
@@ -154,4 +162,5 @@ The proofs run from the records that `Standard.new` and `Roll.new` are given to 
 
 **Only tested:**
 - The exact numbers, against cases worked by hand, CMC reference values and a second calculation in test/reference.py. That compares the exit code and every cell of the report on 1,000 runs, with both formulas and many buyers' weights, lamps and limits. Another 200 runs vary the roll's length and the chroma weight. The CMC reference values in the tests haven't been checked against a printed standard.
-- Telling a pasted header from a lamp, the rest of reading the files and `--length`, the messages, the printed report and the exit codes, and that those parts never panic.
+- That `plan_cuts` and a plan's totals never panic, and that 3,000 readings are planned within five seconds. On 400 runs, test/reference.py also compares every cell of the printed plan with one that it finds by trying every set of pieces.
+- Telling a pasted header from a lamp, the rest of reading the files and the options, the messages, the printed report and plan, the exit codes, and that those parts never panic.
