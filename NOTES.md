@@ -1,12 +1,12 @@
 # Notes
 
 ## Open questions about the spec
-None.
+- Should a report under one lamp say so when another lamp decided the verdict? The ticket for `--under` asks for "the report as it would be for that lamp alone", but that would approve example/roll-showroom.csv under daylight, against rule 1. So the verdict, the exit code and the cutting plan stay those of all the required lamps. That roll then shows `Verdict: redye` with no failures below it, since the ticket keeps the report's form and leaves out the other lamps' rows.
 
 ## Rules that must always hold
 1. A roll is approved only if it passes under every light that the buyer requires.
 2. Opposite errors at two edges never cancel out.
-3. Each failure names its exact reading position and lamp, and no failing reading goes unnamed.
+3. Each failure names its exact reading position and lamp, and no failing reading goes unnamed. A report that's asked for under one lamp names every reading that fails under that lamp.
 4. Identical readings always have zero difference.
 5. A roll that keeps within the buyer's limits is never sent for redyeing.
 6. Missing or mismatched data gets no verdict: not a missing lamp, an unread edge or a table at other wavelengths.
@@ -16,6 +16,8 @@ None.
 10. All the pieces of a lot would be fully approved together.
 11. Every meter of the roll is in exactly one row of its plan, and no other allowed set of pieces has more meters.
 12. Asking for a plan changes neither the roll's report nor its exit code.
+13. Asking for one lamp's report changes neither the roll's verdict, its exit code nor its cutting plan.
+14. Every difference, limit and direction in one lamp's report is the same as in the full report.
 
 ## Other rules
 - Separate rooms is earned by the buyer's second, wider limit: a roll gets it if it misses a first limit, but keeps within the second ones under every required lamp. Where there's no second limit, any miss means a redye.
@@ -25,7 +27,7 @@ None.
 - A difference is rounded up to a hundredth, after anything under half a millionth is dropped as arithmetic noise. One that equals its limit passes. Limits have at most two decimals.
 - Across the roll, a failing reading is listed once for each lamp, against the reading that's least like it. If several have the same rounded difference from it, that's the first in the roll's file. One odd reading makes all that it's too far from fail against it.
 - CMC's weights for lightness, chroma and hue always come from the master, even between two readings, so their order doesn't matter.
-- The "Worst" line is the failure that's furthest over its approve limit, among those that decided the verdict. A tie goes to the first listed.
+- The "Worst" line is the failure that's furthest over its approve limit, among those that decided the verdict. A tie goes to the first listed. With `--under`, it's chosen as if that lamp were the only one, so it's shown whenever that lamp has a failure, even if another lamp decided the verdict.
 - Failures are listed by the buyer's order of lamps, with those against the master first, and then in the order of the roll's file.
 - A reflectance is a fraction, and files state no unit. It must be from 0 to 2. That leaves room for fluorescent dyes, and refuses readings in percent, except those of a very deep black. No table may have a negative value.
 - Nothing is interpolated. Wavelengths outside 400 to 700 nm count like any others.
@@ -36,5 +38,6 @@ None.
 - A distance along the roll is in meters, 0 or more, with at most three decimals. So are `--length`, `--cut` and `--max-gap`, which can't have spaces around them as a CSV cell can. Only `--length` may be 0.
 - A fault in a roll's length is named before a position that's read twice or a lane that's unread.
 - A bad or missing option is named before any fault in the files. `--max-gap` with neither `--cut` nor `--length` is refused for the lack of `--cut`.
+- A lamp for `--under` that the buyer doesn't require is named only after any fault in the files, including a reading at other wavelengths.
 - A piece of exactly `--cut`, and a gap of exactly `--max-gap`, are allowed.
 - Two pieces that touch are two rows of the plan, even if they have the same use.
