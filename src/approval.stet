@@ -66,6 +66,63 @@ pub fn Judgement.worst_failure(self) -> Comparison? {
   deciding.min_by(failure => failure.tolerance.approve - failure.difference.total)
 }
 
+// What a report shows. The verdict is always the roll's, under all the required lamps, even where
+// the rest is of just one.
+pub type Findings {
+  pub readonly verdict: Verdict,
+  pub readonly comparisons: List<Comparison>,
+  pub readonly failures: List<Comparison>,
+  pub readonly worst_failure: Comparison?,
+}
+
+pub fn Judgement.findings(self) -> Findings {
+  claim result.verdict == @verdict() and result.comparisons == @comparisons
+  claim result.failures == @failures() and result.worst_failure == @worst_failure()
+
+  Findings {
+    verdict: @verdict(),
+    comparisons: @comparisons,
+    failures: @failures(),
+    worst_failure: @worst_failure(),
+  }
+}
+
+pub data LampNotRequired { lamp: Text }
+
+pub LampNotRequired is Shown {
+  fn text(self) -> Text { "the buyer doesn't require lamp \"{@lamp}\"" }
+}
+
+// Leaves out what was found under the other lamps, but not their say in the verdict.
+pub fn Judgement.findings_under(self, lamp: Str) -> Findings fails LampNotRequired {
+  claim never panics
+  claim succeeds == any one in @comparisons { one.lamp == lamp }
+  claim if succeeds { result.verdict == @verdict() }
+  claim if succeeds {
+    result.comparisons == @comparisons.filter(one => one.lamp == lamp)
+  }
+
+  claim if succeeds {
+    result.failures == @failures().filter(one => one.lamp == lamp)
+  }
+
+  // The worst failure is chosen as if there were no other lamp.
+  claim if succeeds { (result.worst_failure is none) == result.failures.is_empty() }
+  claim if succeeds and result.worst_failure is some(worst) {
+    result.failures.has(worst)
+      and (worst.verdict() == :redye or every one in result.failures { one.verdict() != :redye })
+      and any at in 0..result.comparisons.size {
+        result.comparisons[at] == worst and is_first_furthest_over(result.comparisons, at)
+      }
+  }
+
+  proof failures_and_a_lamp_can_be_picked_in_either_order(@comparisons, lamp)
+
+  alone = Judgement { comparisons: @comparisons.filter(comparison => comparison.lamp == lamp) }
+  if alone.comparisons.is_empty() { fail LampNotRequired { lamp } }
+  Findings { ..alone.findings(), verdict: @verdict() }
+}
+
 pub data OtherWavelengths { position: Position }
 
 pub OtherWavelengths is Shown {

@@ -156,3 +156,24 @@ test "a reading at other wavelengths is refused" {
     position: Position { lane: :right, .. },
   }
 }
+
+test "one lamp's findings are those of that lamp alone, with the verdict of all the lamps" {
+  // These get each verdict in turn.
+  left = sample(each(50.5, 51.1, 53.0), each(49.5, 48.9, 47.0))
+  roll = roll_of([left, gray(50.0), gray(50.0)])
+  lamp = each("daylight", "shop")
+  judgement = judge(both_lamps(), roll)
+  alone = judge(standard_for([requirement(lamp)]), roll)
+
+  findings = judgement.findings_under(lamp)
+  expect findings.verdict == judgement.verdict()
+  expect findings.comparisons == alone.comparisons
+  expect findings.failures == alone.failures()
+  expect findings.worst_failure == alone.worst_failure()
+}
+
+test "a lamp that the buyer doesn't require has no findings, even if it has a table" {
+  lamp = each("daylight", "Shop", "shop ", "sho", "")
+  judgement = judge(standard_for([requirement("shop")]), roll_of(List.filled(3, gray(50.0))))
+  expect judgement.findings_under(lamp) fails LampNotRequired { .. }
+}

@@ -77,3 +77,27 @@ pub proof fn a_perfect_roll_is_approved(standard: Standard, roll: Roll) {
 
   claim if judge(standard, roll) succeeds { judge(standard, roll).verdict() == :approve }
 }
+
+// Whichever lamp is chosen, a roll is shown as fit to sell only if it's within that verdict's
+// limits under every lamp that the buyer requires.
+pub proof fn no_choice_of_lamp_passes_a_bad_roll(standard: Standard, roll: Roll, lamp: Str) {
+  claim if judge(standard, roll) returns judgement
+      and judgement.findings_under(lamp) returns shown
+      and shown.verdict != :redye {
+    every booth in standard.booths {
+      is_within(
+        booth,
+        roll.readings,
+        limit_for(shown.verdict, booth.requirement.from_master),
+        limit_for(shown.verdict, booth.requirement.across_roll),
+      )
+    }
+  }
+}
+
+pub proof fn just_the_required_lamps_can_be_chosen(standard: Standard, roll: Roll, lamp: Str) {
+  claim if judge(standard, roll) returns judgement {
+    (judgement.findings_under(lamp) succeeds)
+      == any booth in standard.booths { booth.requirement.lamp == lamp }
+  }
+}

@@ -47,3 +47,11 @@ proof fn a_limit_bounds_the_plain_distance(
   prove F64(total) <= F64(total.units) / 100.0 * 1.000000001 + 1e-9
   prove F64(total.units) <= F64(limit.units)
 }
+
+proof fn failures_and_a_lamp_can_be_picked_in_either_order(comparisons: [Comparison], lamp: Str) {
+  spec of_lamp = comparisons.filter(one => one.lamp == lamp)
+  spec failures = comparisons.filter(one => one.difference.total > one.tolerance.approve)
+
+  claim of_lamp.filter(one => one.difference.total > one.tolerance.approve)
+    == failures.filter(one => one.lamp == lamp)
+}
