@@ -1,4 +1,4 @@
-// shade ROLL --master FILE --lamps FILE --weights FILE --buyer FILE
+// shade ROLL --master FILE --lamps FILE --weights FILE --buyer FILE [--under LAMP]
 //   [--length METERS [--cut METERS [--max-gap METERS]]]
 //
 // Reads the files, has the library judge the roll and plan any cuts, and prints the report.
@@ -22,6 +22,7 @@ data Options {
   lamps: cli.File,           // the lamps' power, as CSV
   weights: cli.File,         // the observer's x, y and z weights, as CSV
   buyer: cli.File,           // the buyer's formula, lamps and tolerances, as JSON
+  under: Text?,              // show just this lamp's rows; the verdict is still by all the lamps
   length: Meters?,           // the roll's length, to check that it was read from end to end
   cut: PositiveMeters?,      // with --length, plan the cuts for pieces at least this long
   max_gap: PositiveMeters?,  // with --cut, a piece's longest unread stretch, 5 unless given
@@ -30,7 +31,11 @@ data Options {
     cut is none or length is not none, "--cut needs --length"
 
 Options is cli.Cli {
-  roll as "ROLL", length as "--length METERS", cut as "--cut METERS", max_gap as "--max-gap METERS"
+  roll as "ROLL",
+  under as "--under LAMP",
+  length as "--length METERS",
+  cut as "--cut METERS",
+  max_gap as "--max-gap METERS"
 }
 
 const no_verdict: u8 = 2
@@ -63,7 +68,11 @@ fn judge_files(options: Options) -> (Verdict, Text) {
   roll = load(options.roll, text => tables.read_roll(text, options.length))
   judgement = judge(standard, roll)
 
-  var output = report.write(judgement)
+  var output = match options.under {
+    some(lamp) => report.write_under(judgement, lamp)
+    none => report.write(judgement)
+  }
+
   if options.cut is some(cut) {
     rules = CutRules { cut, max_gap: options.max_gap else default_max_gap }
     output.add("\n{report.write_plan(plan_cuts(standard, roll, rules))}")

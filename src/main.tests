@@ -505,6 +505,18 @@ test "a later piece goes back to an earlier lot" with scenarios {
     """))
 }
 
+const terms_without_halogen = """
+  \{"formula": \{"cmc": \{"lightness": 2, "chroma": 1}}, "requirements": [\{
+    "lamp": "daylight",
+    "from_master": \{"approve": 0.8, "separate_rooms": 1.2},
+    "across_roll": \{"approve": 0.5, "separate_rooms": 0.9}
+  }, \{
+    "lamp": "showroom",
+    "from_master": \{"approve": 1.0, "separate_rooms": 1.5},
+    "across_roll": \{"approve": 0.8}
+  }]}
+  """
+
 test "a flaw that only one lamp shows at one edge is cut out" with scenarios {
   (_, some(good)) = example("master.csv").lines()[1].cut(',') else panic("it has a label")
   [header, _, middle, ..] = example("roll-showroom.csv").lines() else panic("it has three lanes")
@@ -513,20 +525,8 @@ test "a flaw that only one lamp shows at one edge is cut out" with scenarios {
     for lane in ["left", "middle", "right"] { roll.add("{meters},{lane},{good}\n") }
   }
 
-  terms = """
-    \{"formula": \{"cmc": \{"lightness": 2, "chroma": 1}}, "requirements": [\{
-      "lamp": "daylight",
-      "from_master": \{"approve": 0.8, "separate_rooms": 1.2},
-      "across_roll": \{"approve": 0.5, "separate_rooms": 0.9}
-    }, \{
-      "lamp": "showroom",
-      "from_master": \{"approve": 1.0, "separate_rooms": 1.5},
-      "across_roll": \{"approve": 0.8}
-    }]}
-    """
-
   with_example("roll-showroom.csv", () => {
-    write_file("buyer", terms)
+    write_file("buyer", terms_without_halogen)
     write_file("roll", roll.replace("\n8,right,{good}", middle.replace("0,middle", "\n8,right")))
     expect_plan("18", "--cut 7", 4, """
       Cutting plan
@@ -560,5 +560,255 @@ test "a cut or a gap that isn't one distance above 0 gets no report" with scenar
     expect run_command("{arguments} {others} {option} 0.001").exit_code == 0
     run = run_command("{arguments} {others} {option}{value}")
     expect run.exit_code == 2 and run.stdout == "" and run.stderr.starts_with("shade: {option} ")
+  })
+}
+
+test "one lamp's report has just its row, in columns that are only as wide as it needs"
+    with scenarios {
+  with_example("roll-good.csv", () => {
+    expect run_command("{arguments} --under halogen") == CommandResult {
+      exit_code: 0,
+      stdout: """
+        Verdict: approve
+
+        Largest differences
+        lamp     from master  across roll
+        halogen         0.24         0.40
+
+        """,
+    }
+  })
+}
+
+test "one lamp's report has its failures across the roll" with scenarios {
+  with_example("roll-edges.csv", () => {
+    expect run_command("{arguments} --under daylight") == CommandResult {
+      exit_code: 3,
+      stdout: """
+        Verdict: approve for separate rooms
+        Worst: 30 m left against 30 m right under daylight is 1.63 lighter, 0.22 yellower, 0.09 redder
+
+        Largest differences
+        lamp      from master  across roll
+        daylight         0.38         0.74
+
+        Failures
+        lamp      position    against     difference  limits     verdict         direction
+        daylight  30 m left   30 m right        0.74  0.50/0.90  separate rooms  1.63 lighter, 0.22 yellower, 0.09 redder
+        daylight  30 m right  30 m left         0.74  0.50/0.90  separate rooms  1.63 darker, 0.22 bluer, 0.09 greener
+
+        """,
+    }
+  })
+}
+
+test "one lamp's report leaves out another lamp's failures" with scenarios {
+  with_example("roll-showroom.csv", () => {
+    expect run_command("{arguments} --under showroom") == CommandResult {
+      exit_code: 4,
+      stdout: """
+        Verdict: redye
+        Worst: 0 m right against master under showroom is 1.19 redder, 1.13 yellower, 0.58 lighter
+
+        Largest differences
+        lamp      from master  across roll
+        showroom         1.58         0.10
+
+        Failures
+        lamp      position    against  difference  limits     verdict         direction
+        showroom  0 m left    master         1.49  1.00/1.50  separate rooms  1.12 redder, 1.05 yellower, 0.55 lighter
+        showroom  0 m middle  master         1.53  1.00/1.50  redye           1.15 redder, 1.09 yellower, 0.57 lighter
+        showroom  0 m right   master         1.58  1.00/1.50  redye           1.19 redder, 1.13 yellower, 0.58 lighter
+
+        """,
+    }
+  })
+}
+
+// This is about 4.2 lighter than the examples' master.
+const too_light = "0.2043,0.2055,0.2074,0.2100,0.2135,0.2180,0.2237,0.2302,0.2373,"
+  + "0.2444,0.2512,0.2572,0.2625,0.2674,0.2721,0.2775,0.2841,0.2924,0.3021,0.3126,"
+  + "0.3223,0.3305,0.3371,0.3430,0.3497,0.3588,0.3723,0.3914,0.4145,0.4375,0.4562"
+
+// Writes a roll at the examples' wavelengths. `values_at` is given a distance and a lane.
+fn write_roll(distances: [Str], values_at: fn(Str, Str) -> Text) {
+  var roll = "{example("roll-good.csv").lines()[0]}\n"
+  for meters in distances {
+    for lane in ["left", "middle", "right"] {
+      roll.add("{meters},{lane},{values_at(meters, lane)}\n")
+    }
+  }
+
+  write_file("roll", roll)
+}
+
+test "a light spot is listed under just the chosen lamp" with scenarios {
+  good = "0.1741,0.1751,0.1768,0.1790,0.1819,0.1857,0.1906,0.1962,0.2022,"
+    + "0.2083,0.2140,0.2192,0.2237,0.2279,0.2319,0.2365,0.2421,0.2492,0.2575,0.2664,"
+    + "0.2746,0.2816,0.2873,0.2923,0.2980,0.3057,0.3173,0.3335,0.3532,0.3728,0.3888"
+
+  with_example("roll-good.csv", () => {
+    write_roll(["0", "12.5"], (meters, lane) => {
+      if meters == "0" and lane == "left" { too_light } else { good }
+    })
+
+    expect run_command("{arguments} --under halogen") == CommandResult {
+      exit_code: 4,
+      stdout: """
+        Verdict: redye
+        Worst: 0 m left against 0 m middle under halogen is 4.02 lighter, 0.61 yellower, 0.35 redder
+
+        Largest differences
+        lamp     from master  across roll
+        halogen         1.92         1.81
+
+        Failures
+        lamp     position       against     difference  limits     verdict  direction
+        halogen  0 m left       master            1.92  1.00/1.50  redye    4.26 lighter, 0.65 yellower, 0.37 redder
+        halogen  0 m left       0 m middle        1.81  0.80       redye    4.02 lighter, 0.61 yellower, 0.35 redder
+        halogen  0 m middle     0 m left          1.81  0.80       redye    4.02 darker, 0.61 bluer, 0.35 greener
+        halogen  0 m right      0 m left          1.81  0.80       redye    4.02 darker, 0.61 bluer, 0.35 greener
+        halogen  12.5 m left    0 m left          1.81  0.80       redye    4.02 darker, 0.61 bluer, 0.35 greener
+        halogen  12.5 m middle  0 m left          1.81  0.80       redye    4.02 darker, 0.61 bluer, 0.35 greener
+        halogen  12.5 m right   0 m left          1.81  0.80       redye    4.02 darker, 0.61 bluer, 0.35 greener
+
+        """,
+    }
+  })
+}
+
+test "a plan follows one lamp's report" with scenarios {
+  (_, some(good)) = example("master.csv").lines()[1].cut(',') else panic("it has a label")
+  with_example("roll-good.csv", () => {
+    write_roll(["0", "4", "8", "12"], (meters, _) => if meters == "0" { too_light } else { good })
+    expect run_command("{arguments} --length 12 --cut 8 --under daylight") == CommandResult {
+      exit_code: 4,
+      stdout: """
+        Verdict: redye
+        Worst: 0 m left against 4 m left under daylight is 4.20 lighter, 0.57 yellower, 0.24 redder
+
+        Largest differences
+        lamp      from master  across roll
+        daylight         1.89         1.89
+
+        Failures
+        lamp      position     against   difference  limits     verdict  direction
+        daylight  0 m left     master          1.89  0.80/1.20  redye    4.20 lighter, 0.57 yellower, 0.24 redder
+        daylight  0 m middle   master          1.89  0.80/1.20  redye    4.20 lighter, 0.57 yellower, 0.24 redder
+        daylight  0 m right    master          1.89  0.80/1.20  redye    4.20 lighter, 0.57 yellower, 0.24 redder
+        daylight  0 m left     4 m left        1.89  0.50/0.90  redye    4.20 lighter, 0.57 yellower, 0.24 redder
+        daylight  0 m middle   4 m left        1.89  0.50/0.90  redye    4.20 lighter, 0.57 yellower, 0.24 redder
+        daylight  0 m right    4 m left        1.89  0.50/0.90  redye    4.20 lighter, 0.57 yellower, 0.24 redder
+        daylight  4 m left     0 m left        1.89  0.50/0.90  redye    4.20 darker, 0.57 bluer, 0.24 greener
+        daylight  4 m middle   0 m left        1.89  0.50/0.90  redye    4.20 darker, 0.57 bluer, 0.24 greener
+        daylight  4 m right    0 m left        1.89  0.50/0.90  redye    4.20 darker, 0.57 bluer, 0.24 greener
+        daylight  8 m left     0 m left        1.89  0.50/0.90  redye    4.20 darker, 0.57 bluer, 0.24 greener
+        daylight  8 m middle   0 m left        1.89  0.50/0.90  redye    4.20 darker, 0.57 bluer, 0.24 greener
+        daylight  8 m right    0 m left        1.89  0.50/0.90  redye    4.20 darker, 0.57 bluer, 0.24 greener
+        daylight  12 m left    0 m left        1.89  0.50/0.90  redye    4.20 darker, 0.57 bluer, 0.24 greener
+        daylight  12 m middle  0 m left        1.89  0.50/0.90  redye    4.20 darker, 0.57 bluer, 0.24 greener
+        daylight  12 m right   0 m left        1.89  0.50/0.90  redye    4.20 darker, 0.57 bluer, 0.24 greener
+
+        Cutting plan
+        from  to  meters  use        lot
+           0   4       4  off shade  -
+           4  12       8  approve    1
+        Total: 8 m approve, 0 m separate rooms, 4 m left over
+
+        """,
+    }
+  })
+}
+
+test "a roll isn't approved by choosing the one lamp under which it passes" with scenarios {
+  with_example("roll-showroom.csv", () => {
+    expect run_command("{arguments} --under daylight") == CommandResult {
+      exit_code: 4,
+      stdout: """
+        Verdict: redye
+
+        Largest differences
+        lamp      from master  across roll
+        daylight         0.01         0.02
+
+        """,
+    }
+  })
+}
+
+test "a lamp has its own worst failure, even if another lamp decided the verdict" with scenarios {
+  with_example("roll-showroom.csv", () => {
+    expect run_command("{arguments} --under halogen") == CommandResult {
+      exit_code: 4,
+      stdout: """
+        Verdict: redye
+        Worst: 0 m right against master under halogen is 0.64 redder, 0.12 bluer, 0.02 darker
+
+        Largest differences
+        lamp     from master  across roll
+        halogen         1.10         0.07
+
+        Failures
+        lamp     position    against  difference  limits     verdict         direction
+        halogen  0 m left    master         1.03  1.00/1.50  separate rooms  0.60 redder, 0.11 bluer, 0.02 darker
+        halogen  0 m middle  master         1.06  1.00/1.50  separate rooms  0.61 redder, 0.12 bluer, 0.02 darker
+        halogen  0 m right   master         1.10  1.00/1.50  separate rooms  0.64 redder, 0.12 bluer, 0.02 darker
+
+        """,
+    }
+  })
+}
+
+test "a plan cuts out a flaw that the chosen lamp doesn't show" with scenarios {
+  (_, some(good)) = example("master.csv").lines()[1].cut(',') else panic("it has a label")
+  flawed: Text = example("roll-showroom.csv").lines()[2].trim_prefix("0,middle,")
+  with_example("roll-good.csv", () => {
+    write_roll(["0", "6", "12"], (meters, _) => if meters == "0" { flawed } else { good })
+    expect run_command("{arguments} --under daylight --length 12 --cut 6 --max-gap 6")
+      == CommandResult {
+        exit_code: 4,
+        stdout: """
+          Verdict: redye
+
+          Largest differences
+          lamp      from master  across roll
+          daylight         0.01         0.01
+
+          Cutting plan
+          from  to  meters  use        lot
+             0   6       6  off shade  -
+             6  12       6  approve    1
+          Total: 6 m approve, 0 m separate rooms, 6 m left over
+
+          """,
+      }
+  })
+}
+
+test "a lamp that the buyer doesn't require gets no report, even if it has a table" with scenarios {
+  with_example("roll-good.csv", () => {
+    expect run_command("{arguments} --under Daylight")
+      == refusal(`the buyer doesn't require lamp "Daylight"`)
+
+    write_file("buyer", terms_without_halogen)
+    expect run_command("{arguments} --under halogen")
+      == refusal(`the buyer doesn't require lamp "halogen"`)
+  })
+}
+
+test "a fault in the files is named before a lamp that isn't required" with scenarios {
+  (file, text) = each(("buyer", ""), ("roll", ""), ("roll", even_roll("0,0,0", first: 390)))
+  with_tool(() => {
+    write_file(file, text)
+    refused = run_command(arguments)
+    expect refused.exit_code == 2
+    expect run_command("{arguments} --under candle") == refused
+  })
+}
+
+test "only one lamp can be chosen" with scenarios {
+  with_example("roll-good.csv", () => {
+    expect run_command("{arguments} --under daylight --under {each("halogen", "daylight")}")
+      == refusal("--under was given twice (see --help)")
   })
 }

@@ -1,23 +1,30 @@
 // Writes a judgement and a cutting plan out for a colorist to read.
 import printf
 import unicode
-import ./approval { Comparison, Judgement }
+import ./approval { Comparison, Findings, Judgement }
 import ./buyer { Tolerance }
 import ./cutting { Plan, Use }
 import ./roll { meters_text }
 
-pub fn write(judgement: Judgement) -> Text {
-  var report = "Verdict: {judgement.verdict().words}\n"
-  if judgement.worst_failure() is some(worst) {
+pub fn write(judgement: Judgement) -> Text { write_findings(judgement.findings()) }
+
+// Fails unless the buyer requires this lamp.
+pub fn write_under(judgement: Judgement, lamp: Str) -> Text {
+  write_findings(judgement.findings_under(lamp))
+}
+
+fn write_findings(findings: Findings) -> Text {
+  var report = "Verdict: {findings.verdict.words}\n"
+  if findings.worst_failure is some(worst) {
     lamp = printf.replace_control_chars(worst.lamp)
     report.add(
       "Worst: {worst.position} against {reference(worst)} under {lamp} is {direction(worst)}\n"
     )
   }
 
-  report.add("\nLargest differences\n{largest_differences(judgement.comparisons)}")
+  report.add("\nLargest differences\n{largest_differences(findings.comparisons)}")
 
-  failures = judgement.failures()
+  failures = findings.failures
   if not failures.is_empty() { report.add("\nFailures\n{failure_table(failures)}") }
   report
 }
