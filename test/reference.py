@@ -118,24 +118,26 @@ def is_refused(buyer, roll, length):
     return length is not None and (min(distances), max(distances)) != (0, length)
 
 
-def expected(buyer, master, roll, length):
+def expected(buyer, master, roll, length, under=None):
     """Returns the exit code, and the whole report as the cells of each line."""
-    if is_refused(buyer, roll, length):
+    lamps = [one["lamp"] for one in buyer["requirements"] if under in (None, one["lamp"])]
+    if is_refused(buyer, roll, length) or not lamps:
         return NO_VERDICT, []
 
     comparisons = list(compare(buyer, master, roll))
-    failures = [one for one in comparisons if verdict_of(one) != "approve"]
+    failures = [one for one in comparisons if one.lamp in lamps and verdict_of(one) != "approve"]
     verdict = max(map(verdict_of, comparisons), key=VERDICTS.get)
 
     lines = [["Verdict: " + verdict.replace("separate", "approve for separate")]]
     if failures:
-        deciding = [one for one in failures if verdict_of(one) == verdict]
+        gravest = max(map(verdict_of, failures), key=VERDICTS.get)
+        deciding = [one for one in failures if verdict_of(one) == gravest]
         worst = max(deciding, key=lambda one: one.total - one.limits[0])
         where = f"{worst.position} against {worst.against} under {worst.lamp}"
         lines.append([f"Worst: {where} is {worst.direction}"])
 
     lines += [[""], ["Largest differences"], ["lamp", "from master", "across roll"]]
-    for lamp in (requirement["lamp"] for requirement in buyer["requirements"]):
+    for lamp in lamps:
         of_lamp = [one for one in comparisons if one.lamp == lamp]
         from_master = max(one.total for one in of_lamp if one.against == "master")
         across = max(one.total for one in of_lamp if one.against != "master")
@@ -350,6 +352,29 @@ def check_plans():
     assert seen >= {"approve", "separate rooms", *LEFTOVERS, "3"}, "every use should come up"
 
 
+def check_one_lamp():
+    """A chosen lamp narrows the report's rows, and leaves the verdict and any plan alone."""
+    rng, seen = random.Random(5), set()
+    for case in range(300):
+        master = dyed(rng, [0.2] * len(WAVELENGTHS), 1)
+        buyer, under = rng.choice([EXAMPLE_BUYER, random_buyer(rng)]), rng.choice(list(LAMPS))
+        roll = jumbled(rng, drifting_roll(rng, master))
+        length, options = max(meters for meters, _, _ in roll), ["--under", under]
+
+        code, lines = expected(buyer, master, roll, length, under)
+        seen.add((code, HEADINGS in lines))
+        if rng.random() < 0.3:
+            options += ["--cut", "1"]
+            if code != NO_VERDICT:
+                lines += plan_lines(plan_rows(buyer, master, roll, cut=1, max_gap=5))
+
+        actual, wanted = run(buyer, master, roll, length, options), (code, lines)
+        assert actual == wanted, f"case {case}, with {options}:\n{actual}\nbut expected\n{wanted}"
+
+    assert {code for code, _ in seen} == {NO_VERDICT, *VERDICTS.values()}, "every outcome should come up"
+    assert seen >= {(3, False), (4, False)}, "a lamp that isn't shown should decide some verdicts"
+
+
 def check_long_plans():
     """3,000 readings are planned under three lamps within five seconds, whatever their shade does."""
     master = [0.2] * len(WAVELENGTHS)
@@ -386,4 +411,5 @@ check_random_rolls()
 check_refusals()
 check_long_roll()
 check_plans()
+check_one_lamp()
 check_long_plans()
