@@ -34,6 +34,31 @@ The exit code is 0 to approve, 3 for separate rooms, 4 to redye, and 2 if there'
 
 **Without `--length`, a file that's cut short can be approved.** roll-edges.csv is, if its last three rows are lost.
 
+## One lamp at a time
+
+`--under` shows the report under just one lamp:
+
+    ../tmp/main roll-showroom.csv --master master.csv --lamps lamps.csv --weights weights.csv --buyer buyer.json --under showroom
+
+The tables have only that lamp's rows, with the same numbers as in the full report, and "Worst" is the worst of its failures:
+
+    Verdict: redye
+    Worst: 0 m right against master under showroom is 1.19 redder, 1.13 yellower, 0.58 lighter
+
+    Largest differences
+    lamp      from master  across roll
+    showroom         1.58         0.10
+
+    Failures
+    lamp      position    against  difference  limits     verdict         direction
+    showroom  0 m left    master         1.49  1.00/1.50  separate rooms  1.12 redder, 1.05 yellower, 0.55 lighter
+    showroom  0 m middle  master         1.53  1.00/1.50  redye           1.15 redder, 1.09 yellower, 0.57 lighter
+    showroom  0 m right   master         1.58  1.00/1.50  redye           1.19 redder, 1.13 yellower, 0.58 lighter
+
+**The verdict, the exit code and any cutting plan are still by all the lamps that the buyer requires.** With `--under daylight`, this roll shows no failures and is still a redye. Leave the option out to see what fails under the other lamps.
+
+The lamp must be one that the buyer requires, spelled exactly as in the buyer's file. Any other name gets no report, and exit code 2.
+
 ## Cutting plans
 
 `--cut` gives the shortest piece that the buyer takes, and asks for a plan. It needs `--length`. This roll starts too light, and then drifts:
@@ -106,6 +131,8 @@ pub fn print_verdict(master: Str, lamps: Str, weights: Str, buyer: Str, roll: St
 
 One `Standard` can judge many rolls. The readers are optional: `Spectrum`, `Lamp`, `Weights`, `Buyer` and `Reading` are plain records, and `Roll.new` takes a list of readings. It and `read_roll` take the roll's length as an optional second argument. `judgement.comparisons` has the differences that passed too.
 
+`report.write(judgement)` returns the report that the command prints, and `report.write_under(judgement, "showroom")` the one under that lamp. `judgement.findings_under("showroom")` has the same as data. Those two fail with `LampNotRequired` if the buyer doesn't require the lamp.
+
 For a cutting plan, read the roll with its length:
 
 ```stet
@@ -125,7 +152,7 @@ Time grows with the square of the number of readings. Under three lamps, 3,000 t
 
 ## What's proved, and what's tested
 
-The proofs run from the records that `Standard.new` and `Roll.new` are given to the `Judgement` that `judge` returns and the `Plan` that `plan_cuts` returns. That those records match the files is only tested. The proofs cover every call that returns, and allow for floating-point rounding.
+The proofs run from the records that `Standard.new` and `Roll.new` are given to the `Judgement` that `judge` returns, its `Findings`, and the `Plan` that `plan_cuts` returns. That those records match the files is only tested. The proofs cover every call that returns, and allow for floating-point rounding.
 
 **The verdict.** Proved:
 - A roll is approved exactly when, under every lamp that the buyer requires, every reading is within the limit from the master and every two readings are within the limit across the roll. It's sent for redyeing exactly when one of those is beyond the widest limit that the buyer gave for it.
@@ -133,6 +160,11 @@ The proofs run from the records that `Standard.new` and `Roll.new` are given to 
 - Each failure has the lamp and the positions at which its difference was measured, and every reading that's over a limit is among the failures. They come in the order of the buyer's lamps and then of the readings. Across the roll, each is against the first of the readings that are least like it.
 - The worst failure is, of those that decided the verdict, the first that's furthest over its approve limit.
 - Identical readings have zero difference, and a roll that's identical to the master is approved.
+
+**One lamp's findings.** Proved:
+- They have the roll's own verdict. Whichever lamp is chosen, a roll is approved, fully or for separate rooms, only if it's within those limits under every required lamp.
+- They have just that lamp's comparisons and failures, unchanged and in the same order. The worst failure is chosen as above, as if there were no other lamp.
+- A lamp can be chosen exactly when the buyer requires it.
 
 **Cutting plans.** Proved:
 - Each piece has the verdict that `judge` gives its readings alone, which is never redye. It begins and ends where the roll was read, is at least `cut` long, and has no gap over `max_gap`.
@@ -163,4 +195,5 @@ The proofs run from the records that `Standard.new` and `Roll.new` are given to 
 **Only tested:**
 - The exact numbers, against cases worked by hand, CMC reference values and a second calculation in test/reference.py. That compares the exit code and every cell of the report on 1,000 runs, with both formulas and many buyers' weights, lamps and limits. Another 200 runs vary the roll's length and the chroma weight. The CMC reference values in the tests haven't been checked against a printed standard.
 - That `plan_cuts` and a plan's totals never panic, and that 3,000 readings are planned within five seconds. On 400 runs, test/reference.py also compares every cell of the printed plan with one that it finds by trying every set of pieces.
+- That `--under` prints those findings, and leaves the exit code and the plan alone. test/reference.py checks that on 300 runs.
 - Telling a pasted header from a lamp, the rest of reading the files and the options, the messages, the printed report and plan, the exit codes, and that those parts never panic.
