@@ -152,11 +152,14 @@ Time grows with the square of the number of readings. Under three lamps, 3,000 t
 
 ## What's proved, and what's tested
 
-The proofs run from the records that `Standard.new` and `Roll.new` are given to the `Judgement` that `judge` returns, its `Findings`, and the `Plan` that `plan_cuts` returns. That those records match the files is only tested. The proofs cover every call that returns, and allow for floating-point rounding.
+The proofs are about the library: from the records given to `Standard.new` and `Roll.new`, to the judgement and the plan. They cover every call that returns, and allow for floating-point rounding. All the rules below share two gaps:
+- **Reading the files and printing the answers are only tested.**
+- **The exact value of a CMC difference is only tested.** Verdicts and plans are proved to follow the differences that the program works out. By CMC, those are proved only to lie between two bounds, which can be several times apart. See "Colors and differences".
 
 **The verdict.** Proved:
 - A roll is approved exactly when, under every lamp that the buyer requires, every reading is within the limit from the master and every two readings are within the limit across the roll. It's sent for redyeing exactly when one of those is beyond the widest limit that the buyer gave for it.
-- Opposite errors add up. If one reading is lighter than the master and another is darker, the roll gets a verdict short of a redye only if the sum of the two errors, counted in the formula's widest unit (see below), is within that verdict's limit across the roll. The same goes for red and green, and for yellow and blue. Nor can any further reading improve a verdict.
+- Opposite errors never cancel: adding a reading can't improve a verdict.
+- Opposite errors add up. If one reading is lighter than the master and another is darker, the roll is approved, fully or for separate rooms, only if the sum of the two errors is within that verdict's limit across the roll. The same goes for red and green, and for yellow and blue. By CMC, the proof counts that sum in the most forgiving of the formula's three units.
 - Each failure has the lamp and the positions at which its difference was measured, and every reading that's over a limit is among the failures. They come in the order of the buyer's lamps and then of the readings. Across the roll, each is against the first of the readings that are least like it.
 - The worst failure is, of those that decided the verdict, the first that's furthest over its approve limit.
 - Identical readings have zero difference, and a roll that's identical to the master is approved.
@@ -169,24 +172,26 @@ The proofs run from the records that `Standard.new` and `Roll.new` are given to 
 **Cutting plans.** Proved:
 - Each piece has the verdict that `judge` gives its readings alone, which is never redye. It begins and ends where the roll was read, is at least `cut` long, and has no gap over `max_gap`.
 - The readings of a lot's pieces are fully approved together. Each approved piece is in the lowest-numbered lot whose earlier pieces all match it, and no other piece has a lot.
-- No other allowed set of pieces is better by the order above: meters, approved meters, fewest pieces, and then the earlier start and the later end.
-- Every meter from 0 to the roll's length is in exactly one row. Each stretch that's left over has the first word that applies, and no two neighboring rows are left over for the same reason.
-- The three totals add up to the roll's length, and the first two to the meters in pieces. How those two are split is only tested.
+- No other allowed set of pieces is better: by most meters, then most approved meters, then fewest pieces, and then the earlier start and the later end.
+- Every meter from 0 to the roll's length is in exactly one row. Each stretch that's left over has the first reason that applies (`unread`, `off shade`, `too short`), and no two neighboring rows are left over for the same reason.
+- The three totals add up to the roll's length, and the total left over is what's in no piece. How the rest is split between the totals for approve and separate rooms is only tested.
 - A roll gets a plan exactly when its length is given and it gets a verdict.
 
 **Colors and differences.** Proved:
 - Each color is worked out by the CIELAB formula, from the supplied lamp of that name and the supplied color weights. The claim writes that formula out again, so it guards against a later slip. That it's the right formula is only tested.
 - A direction is the true change in L\*, a\* and b\*, sign included, to the nearest hundredth. Each part that isn't zero is named once, in the right word, largest first.
 - By `"cielab"`, a difference is the plain distance ΔE\*ab, to about a hundredth, and errs on the strict side.
-- CMC has a unit each for lightness, chroma and hue. A difference is at least the plain distance in the widest unit, and at most that (plus 0.001) in the narrowest, before it's rounded up. The unit of lightness is 0.51 to 2.33 times its weight, that of chroma 0.63 to 5.51 times its weight, and that of hue 0.22 to 5.51. The exact value of a CMC difference is only tested.
-- The unit of hue is never wider than that of chroma, apart from rounding. That this makes opposite tints on a gray at least as far apart as the sum of their differences from the master is only tested.
-- The buyer's weight for lightness has no effect on two colors of the same lightness, and likewise for chroma. So neither forgives an error that's only in hue.
+- CMC divides the errors in lightness, chroma and hue each by its own unit, so a wider unit forgives more. Apart from rounding, a difference is at least the plain distance divided by the widest unit, and at most that distance divided by the narrowest.
+- The unit of lightness is 0.51 to 2.33 times the buyer's weight for it, that of chroma is 0.63 to 5.51 times its weight, and that of hue is 0.22 to 5.51.
+- The unit of hue is never wider than that of chroma, apart from rounding. This is meant to make opposite tints on a gray add up in full. That they do is only tested.
+- The buyer's weight for lightness has no effect on two colors of the same lightness, and likewise for chroma. So neither should forgive an error that's only in hue. For the chroma weight that's only tested, since the proof takes the program's own measure of chroma on trust.
 
 **What gets a verdict.** Proved:
-- A roll is accepted exactly when it has readings, no position is read twice, both edges and the middle are read at each distance, and, if its length is given, it's read at 0 m and at that length and nowhere beyond. It's judged exactly when every reading has the master's wavelengths. A roll that doesn't fit its length is refused at the position described above.
+- A roll is accepted exactly when it has readings, no position is read twice, both edges and the middle are read at each distance, and it fits any length that's given. It's then judged exactly when every reading has the master's wavelengths.
+- To fit its length, a roll must be read at 0 m and at that length, and nowhere beyond. If it doesn't, the refusal names the position described under "The command". A roll that fits may still have lost data: rows lost from between the ends, or digits lost from the file's last number, go unnoticed.
 - No verdict rests on a master, a required lamp, a color weight or a reading that leaves out part of 400 to 700 nm, or has steps over 10 nm. So every wavelength in that range is within 5 nm of one in the tables.
-- `Standard.new` accepts its tables exactly when the master has that range and step, each required lamp has one table, that table shares its wavelengths with the master and the weights, and it gives a white an X, Y and Z that a float can hold. Any ordinary lamp and weights that overlap do that (values up to 10¹², and both at least 10⁻⁹ at some wavelength).
-- A CSV header is accepted only if its wavelengths are evenly spaced, and the check for a lamp that a buyer names twice misses none.
+- `Standard.new` accepts its tables exactly when the master has that range and step, and each required lamp has just one table, which is usable. A usable table has the same wavelengths as the master and the weights, and gives a white an X, Y and Z that a float can hold. Any ordinary lamp and weights that overlap give such a white (values up to 10¹², and both at least 10⁻⁹ at some wavelength).
+- A CSV header is accepted only if its wavelengths are evenly spaced, and a buyer only if it names no lamp twice.
 
 **Panics.** `Standard.new` and `judge` are proved never to panic, except at two range checks that the prover can't follow. Those are checked at run time, and no test has reached either, even with extreme tables:
 - In both, that CIELAB's cube root of a sample's X, Y or Z is from 0.13 to 1.3.
