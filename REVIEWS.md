@@ -18,3 +18,23 @@ Each of these can mislead a user without warning. README.md names all but the fi
 5. **Color weights that already have a lamp multiplied in are accepted.** With daylight multiplied into weights.csv, roll-showroom.csv's largest difference under halogen drops from 1.10 to 0.97, which passes. Published weighting tables often come in that form. Should the file have to say which kind it is?
 6. **A deep black in percent is misjudged.** A flat master of 0.015 and a flat roll of 0.016 are approved. As 1.5 and 1.6 they get separate rooms. Should files state their unit?
 7. **One lamp's report can hide why a roll failed.** roll-showroom.csv with `--under daylight` says `Verdict: redye`, and shows differences of 0.01 and 0.02, no failure and no direction. This is the open question in NOTES.md.
+
+## 2027-01-09, at 076d516: no bug found
+
+This review looked where the one above didn't. Its seven gaps still stand.
+
+### What I tried
+- **Known answers.** 2,476 rolls built to be off by just a CMC limit in lightness, chroma or hue alone, or by two millionths more. The masters ran from near black to above white, from gray to vivid, and to either side of CMC's breaks at L\* 16 and hues 164° and 345°. All that were on the limit passed, and all that were over it failed.
+- **Longer plans.** 300 rolls of 30 to 150 distances, with many ties. Each plan's totals matched a separate search, and stayed the same with the roll reversed. A longer `--cut` never saved more, and a wider limit never approved less.
+- **The buyer's file and the options.** 35 odd buyer's files, with limits that were null, quoted, huge or had float noise, and with half-written formulas. Options that were empty, shortened or followed by another option, as an unset shell variable leaves them. Each was read rightly or refused with exit code 2.
+- **Tables.** Lamps scaled by 10⁻³⁰⁰ to 10³⁰⁰, and weights in another order, gave the same report. A lamp file joined to itself, and a required lamp that looks like a header, were refused. Messages had the right line after blank lines, CRLF and a quoted line break.
+- **While it runs.** Input that stalled for 40 s, a reader that waited 70 s for a 4 MB report, and a roll's file replaced during the run all left the report whole. Signals, a closed standard output and the report piped back in never gave a verdict's exit code.
+- **Size.** Plans for 6,000 shuffled readings took at most 2.4 s and 35 MB, whether the roll was even, all off shade or in 831 lots. A buyer with 300 lamps out of a file of 20,000 took under a second.
+- **The library.** README.md's two samples compile. Records built by hand, with an empty or mismatched spectrum or a lamp with no usable white, got the right refusals. But see gap 10.
+
+### More gaps for the owner to decide
+README.md doesn't warn of these. Files are those of example/ unless described.
+
+8. **A lamp that's thinned to fit the readings loses its narrow lines.** All the tables need the same wavelengths and nothing is interpolated, so a colorist with 10 nm readings and a 5 nm lamp table may just drop every other column. Take a showroom lamp of power 1, but 100 at 435, 545 and 615 nm. With the other tables interpolated to 5 nm, roll-showroom.csv is 1.66 from the master under it, a redye. With the lamp thinned to 10 nm, it's 0.23, and the roll gets separate rooms. Should the program take a finer lamp table, or README.md say how to convert one?
+9. **Color weights that can't see color are accepted.** With the `y` row of weights.csv pasted over `x` and `z`, roll-showroom.csv is approved, and not a redye. With every weight above 600 nm given as 0, which gets a short table past the check for 400 to 700 nm, its largest difference in daylight goes from 0.01 to 1.78, and under the showroom lamp from 1.58 to 0.56. Should the weights be checked against what an observer's look like?
+10. **Building a `Buyer` with no lamps, or with a lamp twice, panics.** `read_buyer` refuses both with a message. A caller that writes `Buyer { formula, requirements }` from its own data gets `not a valid Buyer` as a panic, and has no constructor that fails instead. It isn't counted as a bug, since the caller's own line breaks the type's stated condition. But README.md calls `Buyer` a plain record, and says that the library refuses what the command does. Should there be a `Buyer.new`?
