@@ -1,6 +1,6 @@
 import ./buyer { Tolerance }
 import ./samples { band_weights, bands, even_lamp }
-import ./spectrum { Nanometers, Spectrum }
+import ./spectrum { Level, Nanometers, Spectrum }
 
 fn buyer_requiring(names: [Str]) -> Buyer {
   any_miss = Tolerance { approve: 0 }
@@ -79,4 +79,86 @@ test outcome {
   Int.max_value(), 10, 31  => "the master must cover 400 to 700 nm"
   400, 11, 31              => "the master must go in steps of at most 10 nm"
   400, Int.max_value(), 31 => "the master must go in steps of at most 10 nm"
+}
+
+// Returns a table from 400 to 760 nm, which every step but 7 reaches exactly.
+fn table_at(step: Step, value_at: fn(Int) -> Level) -> Spectrum {
+  values = List.filled_by(360.ceil_div(step) + 1, i => value_at(400 + i * step))
+  Spectrum { first: 400, step, values }
+}
+
+type Step = Int where 1 <= it <= 10
+
+fn weights_at(step: Step) -> Weights {
+  Weights {
+    x: table_at(step, at => if at == 400 + 3 * step { 2.0 } else { 1.0 }),
+    y: table_at(step, at => if at == 400 + 2 * step { 2.0 } else { 1.0 }),
+    z: table_at(step, at => if at == 400 + step { 2.0 } else { 1.0 }),
+  }
+}
+
+// Returns the power by which readings at this step are judged under a lamp.
+fn power_used(power: Spectrum, step: Step) -> Spectrum {
+  lamps = [Lamp { name: "shop", power }]
+  master = table_at(step, _ => 0.2)
+  Standard.new(
+    master,
+    lamps,
+    weights_at(step),
+    buyer_requiring(["shop"]),
+  ).booths[0].light.lamp.power
+}
+
+data Line { nanometers: Visible, power: Power }
+type Visible = Int where 400 <= it <= 760
+type Power = Int where 0 <= it <= 1000
+
+test "all of a finer lamp's power counts, at the nearest wavelengths" (lines: List<Line>) {
+  (fine, step) = each(
+    (1, 10),
+    (2, 10),
+    (5, 10),
+    (10, 10),
+    (1, 9),
+    (3, 9),
+    (2, 8),
+    (4, 8),
+    (2, 6),
+    (1, 5),
+    (1, 2),
+  )
+  power = table_at(
+    fine,
+    at => F64(
+      1 + lines.sum(line => {
+        if line.nanometers == at { Int(line.power) } else { 0 }
+      })
+    ),
+  )
+
+  used = power_used(power, step)
+  expect used.has_wavelengths_of(weights_at(step).x)
+  expect (used.values.sum() / power.values.sum() - 1.0).abs() < 1e-12
+
+  for i, value in used.values {
+    var wanted = 0.0
+    for j, level in power.values {
+      distance = (i * step - j * fine).abs()
+      if distance < step { wanted += level * (1.0 - F64(distance) / F64(step)) }
+    }
+
+    expect (value / wanted - 1.0).abs() < 1e-12
+  }
+}
+
+test "a lamp is accepted just if it has the tables' ends, and a step that divides theirs" {
+  (fine, step) = (each(1..=10), each(4, 9, 10))
+  (first, last) = (400 - each(0, fine, step), 760 + each(0, fine, step))
+  values = List.filled((last - first).ceil_div(fine) + 1, Level(1.0))
+  power = Spectrum { first, step: fine, values }
+  if (first, last) == (400, 760) and step % fine == 0 {
+    expect power_used(power, step).step == step
+  } else {
+    expect power_used(power, step) fails LampError.other_wavelengths("shop")
+  }
 }
