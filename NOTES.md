@@ -9,7 +9,7 @@
 3. Each failure names its exact reading position and lamp, and no failing reading goes unnamed. A report that's asked for under one lamp names every reading that fails under that lamp.
 4. Identical readings always have zero difference.
 5. A roll that keeps within the buyer's limits is never sent for redyeing.
-6. Missing or mismatched data gets no verdict: not a missing lamp, an unread edge or a table at other wavelengths.
+6. Missing or mismatched data gets no verdict: not a missing lamp, an unread edge or a table at other wavelengths. The one exception is a lamp that has the other tables' first and last wavelengths, in a step that divides theirs.
 7. No roll gets a verdict from tables that leave out part of 400 to 700 nm, or have steps over 10 nm.
 8. A roll whose length is given gets a verdict only if it was read at both ends, and nowhere beyond.
 9. Each piece of a cutting plan has just the verdict that its readings would get as a roll, which is never redye.
@@ -18,6 +18,7 @@
 12. Asking for a plan changes neither the roll's report nor its exit code.
 13. Asking for one lamp's report changes neither the roll's verdict, its exit code nor its cutting plan.
 14. Every difference, limit and direction in one lamp's report is the same as in the full report.
+15. No part of a finer lamp's power is lost.
 
 ## Other rules
 - Separate rooms is earned by the buyer's second, wider limit: a roll gets it if it misses a first limit, but keeps within the second ones under every required lamp. Where there's no second limit, any miss means a redye.
@@ -30,9 +31,9 @@
 - The "Worst" line is the failure that's furthest over its approve limit, among those that decided the verdict. A tie goes to the first listed. With `--under`, it's chosen as if that lamp were the only one, so it's shown whenever that lamp has a failure, even if another lamp decided the verdict.
 - Failures are listed by the buyer's order of lamps, with those against the master first, and then in the order of the roll's file.
 - A reflectance is a fraction, and files state no unit. It must be from 0 to 2. That leaves room for fluorescent dyes, and refuses readings in percent, except those of a very deep black. No table may have a negative value.
-- Nothing is interpolated. Wavelengths outside 400 to 700 nm count like any others.
+- No reading or color weight is interpolated. Wavelengths outside 400 to 700 nm count like any others.
 - A buyer must require at least one lamp, and may name each only once. Names must match exactly. An unknown field in the buyer's file is refused.
-- A required lamp must have exactly one table, and must give a white some X, Y and Z. Other lamps in the file only have to be well formed.
+- A required lamp must have exactly one table, and must give a white some X, Y and Z. A finer one whose shares add up to more than a float holds is refused as giving none. Other lamps in the file only have to be well formed.
 - The lamp file's first header must be labeled `lamp`. Only a later one may have another label.
 - Each of the command's options may be given only once.
 - A distance along the roll is in meters, 0 or more, with at most three decimals. So are `--length`, `--cut` and `--max-gap`, which can't have spaces around them as a CSV cell can. Only `--length` may be 0.

@@ -88,7 +88,7 @@ The report and the exit code are still those of the whole roll, which is a redye
 
 ## The files
 
-Each CSV file has a row for each spectrum: its labels, and then a column for each wavelength in nanometers. All four need the same evenly spaced wavelengths, which must begin at or below 400 nm, end at or above 700 nm, and go in steps of at most 10 nm.
+Each CSV file has a row for each spectrum: its labels, and then a column for each wavelength in nanometers. All four need the same evenly spaced wavelengths, which must begin at or below 400 nm, end at or above 700 nm, and go in steps of at most 10 nm. Only the lamps may go in finer steps than the rest.
 
 | File | Header | Rows |
 |-|-|-|
@@ -96,6 +96,8 @@ Each CSV file has a row for each spectrum: its labels, and then a column for eac
 | `--master` | `sample,400,410,…` | one, of reflectance |
 | `--lamps` | `lamp,400,410,…` | one for each lamp, of power on any scale |
 | `--weights` | `weight,400,410,…` | `x`, `y` and `z`: the observer's color matching functions, with no lamp multiplied in |
+
+**Don't drop a lamp's columns to make it fit the readings.** A shop lamp has much of its power in narrow lines, and without those a roll that needs redyeing can pass. The program can't tell that a table was thinned. Give the whole table. It's accepted if it has the other tables' first and last wavelengths, and its step divides theirs, as 1, 2 and 5 nm divide 10. A value at one of the readings' wavelengths counts there whole. Any other is shared between the two beside it, by nearness: at 10 nm, 432 gives four fifths to 430 and one fifth to 440.
 
 Files state no unit, so readings in percent are caught only by a value above 2. A very deep black in percent, which returns at most 2% at every wavelength, isn't caught. It's judged a hundred times too bright, and can get the wrong verdict.
 
@@ -178,7 +180,7 @@ The proofs are about the library: from the records given to `Standard.new` and `
 - A roll gets a plan exactly when its length is given and it gets a verdict.
 
 **Colors and differences.** Proved:
-- Each color is worked out by the CIELAB formula, from the supplied lamp of that name and the supplied color weights. The claim writes that formula out again, so it guards against a later slip. That it's the right formula is only tested.
+- Each color is worked out by the CIELAB formula, from the supplied lamp of that name and the supplied color weights. A lamp in finer steps is first shared onto the readings' wavelengths. That the shares are right, and that none of its power is lost, is only tested. The claim writes the CIELAB formula out again, so it guards against a later slip. That it's the right formula is only tested.
 - A direction is the true change in L\*, a\* and b\*, sign included, to the nearest hundredth. Each part that isn't zero is named once, in the right word, largest first.
 - By `"cielab"`, a difference is the plain distance ΔE\*ab, to about a hundredth, and errs on the strict side.
 - CMC divides the errors in lightness, chroma and hue each by its own unit, so a wider unit forgives more. Apart from rounding, a difference is at least the plain distance divided by the widest unit, and at most that distance divided by the narrowest.
@@ -190,7 +192,8 @@ The proofs are about the library: from the records given to `Standard.new` and `
 - A roll is accepted exactly when it has readings, no position is read twice, both edges and the middle are read at each distance, and it fits any length that's given. It's then judged exactly when every reading has the master's wavelengths.
 - To fit its length, a roll must be read at 0 m and at that length, and nowhere beyond. If it doesn't, the refusal names the position described under "The command". A roll that fits may still have lost data: rows lost from between the ends, or digits lost from the file's last number, go unnoticed.
 - No verdict rests on a master, a required lamp, a color weight or a reading that leaves out part of 400 to 700 nm, or has steps over 10 nm. So every wavelength in that range is within 5 nm of one in the tables.
-- `Standard.new` accepts its tables exactly when the master has that range and step, and each required lamp has just one table, which is usable. A usable table has the same wavelengths as the master and the weights, and gives a white an X, Y and Z that a float can hold. Any ordinary lamp and weights that overlap give such a white (values up to 10¹², and both at least 10⁻⁹ at some wavelength).
+- `Standard.new` accepts its tables exactly when the master has that range and step, and each required lamp has just one table, which is usable. A usable table, after any sharing of finer steps, has the same wavelengths as the master and the weights, and gives a white an X, Y and Z that a float can hold. Any ordinary lamp and weights that overlap give such a white (values up to 10¹², and both at least 10⁻⁹ at some wavelength).
+- A lamp is shared only if it has the master's first and last wavelengths, and a finer step that divides the master's. Any other is used as it's given. That every such lamp is accepted is only tested.
 - A CSV header is accepted only if its wavelengths are evenly spaced, and a buyer only if it names no lamp twice.
 
 **Panics.** `Standard.new` and `judge` are proved never to panic, except at two range checks that the prover can't follow. Those are checked at run time, and no test has reached either, even with extreme tables:
@@ -198,7 +201,7 @@ The proofs are about the library: from the records given to `Standard.new` and `
 - In `Standard.new`, that the cosine in CMC's unit of hue is from -1 to 1.
 
 **Only tested:**
-- The exact numbers, against cases worked by hand, CMC reference values and a second calculation in test/reference.py. That compares the exit code and every cell of the report on 1,000 runs, with both formulas and many buyers' weights, lamps and limits. Another 200 runs vary the roll's length and the chroma weight. The CMC reference values in the tests haven't been checked against a printed standard.
+- The exact numbers, against cases worked by hand, CMC reference values and a second calculation in test/reference.py. That compares the exit code and every cell of the report on 1,000 runs, with both formulas and many buyers' weights, lamps and limits. Another 200 runs vary the roll's length and the chroma weight, and 60 have lamps in finer steps. The CMC reference values in the tests haven't been checked against a printed standard.
 - That `plan_cuts` and a plan's totals never panic, and that 3,000 readings are planned within five seconds. On 400 runs, test/reference.py also compares every cell of the printed plan with one that it finds by trying every set of pieces.
 - That `--under` prints those findings, and leaves the exit code and the plan alone. test/reference.py checks that on 300 runs.
 - Telling a pasted header from a lamp, the rest of reading the files and the options, the messages, the printed report and plan, the exit codes, and that those parts never panic.

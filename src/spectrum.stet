@@ -26,6 +26,46 @@ pub fn Spectrum.has_wavelengths_of(self, other: Spectrum) -> Bool {
   @first == other.first and @step == other.step and @values.size == other.values.size
 }
 
+// Whether this has `other`'s first and last wavelengths, in a finer step that divides `other`'s.
+pub fn Spectrum.subdivides(self, other: Spectrum) -> Bool {
+  claim never panics
+  claim result
+    == (@step < other.step
+      and other.step % @step == 0
+      and @values.size > 0
+      and @first == other.first
+      and @first + (@values.size - 1) * @step == other.first + (other.values.size - 1) * other.step)
+
+  if @step >= other.step or other.step % @step != 0 or @values.is_empty() { return false }
+  parts = other.step / @step
+  steps = @values.size - 1
+  @first == other.first and steps % parts == 0 and steps / parts == other.values.size - 1
+}
+
+// Moves the values onto `coarse`'s wavelengths. One that lies between two of those is shared
+// between them by nearness, so the total stays the same. Returns none if a float can't hold a sum.
+pub fn Spectrum.shared_onto(self, coarse: Spectrum) -> Spectrum? {
+  require @subdivides(coarse)
+
+  claim never panics
+  claim if result is some(shared) { shared.has_wavelengths_of(coarse) }
+
+  parts = coarse.step / @step
+  var values = List<Level>()
+  for column in 0..coarse.values.size {
+    center = column * parts
+    var sum = 0.0
+    for i in center - min(parts - 1, center)..center + min(parts, @values.size - center) {
+      nearness = F64(parts - (i - center).abs()) / F64(parts)
+      sum += @values[i] * nearness
+    }
+
+    values.push(try Level.of(sum))
+  }
+
+  Spectrum { first: coarse.first, step: coarse.step, values }
+}
+
 // Each case holds the words for the table, such as "the master".
 pub type CoverageError = short_range(Text) | wide_steps(Text)
 

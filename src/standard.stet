@@ -45,8 +45,9 @@ pub fn Standard.new(master: Reflectance, lamps: [Lamp], weights: Weights, buyer:
   // Each of the buyer's requirements gets a booth, with the supplied lamp of that name.
   claim if succeeds {
     result.booths.size == buyer.requirements.size and every i, booth in result.booths {
-      booth.requirement == buyer.requirements[i]
-        and any lamp in lamps { identical(lamp, booth.light.lamp) }
+      booth.requirement == buyer.requirements[i] and any lamp in lamps {
+        fit_lamp(lamp, weights, master) returns fitted and identical(fitted, booth.light.lamp)
+      }
     }
   }
 
@@ -78,7 +79,7 @@ pub fn Standard.new(master: Reflectance, lamps: [Lamp], weights: Weights, buyer:
   for requirement in buyer.requirements {
     lamp = find_lamp(lamps, requirement.lamp)
     lamp.power.check_coverage("each required lamp")
-    light = Light.new(lamp, weights)
+    light = Light.new(fit_lamp(lamp, weights, master), weights)
     if not master.has_wavelengths_of(light.lamp.power) { fail StandardError.master_wavelengths }
 
     seen = light.color_of(master)
@@ -92,7 +93,9 @@ pub fn Standard.new(master: Reflectance, lamps: [Lamp], weights: Weights, buyer:
 spec fn has_usable_lamp(lamps: [Lamp], name: Str, weights: Weights, master: Reflectance) -> Bool {
   lamps.count(lamp => lamp.name == name) == 1 and every lamp in lamps {
     if lamp.name == name {
-      can_see_by(lamp, weights) and master.has_wavelengths_of(lamp.power)
+      fit_lamp(lamp, weights, master) returns fitted
+        and can_see_by(fitted, weights)
+        and master.has_wavelengths_of(fitted.power)
     }
   }
 }
@@ -100,4 +103,16 @@ spec fn has_usable_lamp(lamps: [Lamp], name: Str, weights: Weights, master: Refl
 fn find_lamp(lamps: [Lamp], name: Str) -> Lamp fails StandardError {
   if lamps.count(lamp => lamp.name == name) > 1 { fail :lamp_twice(name) }
   lamps.first_where(lamp => lamp.name == name) else fail :no_lamp(name)
+}
+
+// Moves a lamp in finer steps onto the other tables' wavelengths. If those tables disagree, or the
+// lamp doesn't fit them, it's left as it is, so that a refusal names tables that really differ.
+fn fit_lamp(lamp: Lamp, weights: Weights, master: Reflectance) -> Lamp fails LampError {
+  claim never panics
+  claim if succeeds { result.name == lamp.name }
+  claim if not lamp.power.subdivides(master) { succeeds and identical(result, lamp) }
+
+  if not (lamp.power.subdivides(master) and master.has_wavelengths_of(weights.x)) { return lamp }
+  power = lamp.power.shared_onto(master) else fail :no_white(lamp.name)
+  Lamp { name: lamp.name, power }
 }

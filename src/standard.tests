@@ -162,3 +162,30 @@ test "a lamp is accepted just if it has the tables' ends, and a step that divide
     expect power_used(power, step) fails LampError.other_wavelengths("shop")
   }
 }
+
+test "a line is shared by nearness, unless it's at one of the readings' wavelengths" {
+  (line, shares) = each((430, [5.0, 0.0]), (432, [4.0, 1.0]), (438, [1.0, 4.0]))
+  used = power_used(table_at(2, at => if at == line { 5.0 } else { 0.0 }), 10)
+  expect used.values == List.filled(3, 0.0) + shares + List.filled(32, 0.0)
+}
+
+test "a finer lamp doesn't excuse a master and weights that differ" {
+  lamps = [Lamp { name: "shop", power: table_at(5, _ => 1.0) }]
+  buyer = buyer_requiring(["shop"])
+  expect Standard.new(
+    table_at(5, _ => 0.2),
+    lamps,
+    weights_at(10),
+    buyer,
+  ) fails LampError.other_wavelengths("shop")
+  expect Standard.new(
+    table_at(10, _ => 0.2),
+    lamps,
+    weights_at(5),
+    buyer,
+  ) fails StandardError.master_wavelengths
+}
+
+test "a finer lamp whose shares add up to more than a float holds is refused" {
+  expect power_used(table_at(5, _ => F64.max_value()), 10) fails LampError.no_white("shop")
+}

@@ -36,10 +36,10 @@ WEIGHTS = read_table("weights.csv")
 EXAMPLE_BUYER = json.loads((EXAMPLE / "buyer.json").read_text())
 
 
-def lab(lamp, reflectance):
+def lab(power, reflectance):
     def f(axis):
-        white = sum(p * w for p, w in zip(LAMPS[lamp], WEIGHTS[axis]))
-        t = sum(p * w * r for p, w, r in zip(LAMPS[lamp], WEIGHTS[axis], reflectance)) / white
+        white = sum(p * w for p, w in zip(power, WEIGHTS[axis]))
+        t = sum(p * w * r for p, w, r in zip(power, WEIGHTS[axis], reflectance)) / white
         return t ** (1 / 3) if t > (6 / 29) ** 3 else t / (3 * (6 / 29) ** 2) + 4 / 29
 
     return 116 * f("y") - 16, 500 * (f("x") - f("y")), 200 * (f("y") - f("z"))
@@ -83,12 +83,12 @@ def direction(reference, color):
 Comparison = namedtuple("Comparison", "lamp position against total limits direction")
 
 
-def compare(buyer, master, roll):
+def compare(buyer, master, roll, tables=LAMPS):
     """Yields each reading against the master, and against the first that's least like it."""
     for requirement in buyer["requirements"]:
         lamp = requirement["lamp"]
-        standard = lab(lamp, master)
-        colors = {f"{meters:g} m {lane}": lab(lamp, values) for meters, lane, values in roll}
+        standard = lab(tables[lamp], master)
+        colors = {f"{meters:g} m {lane}": lab(tables[lamp], values) for meters, lane, values in roll}
         for kind, references in ("from_master", {"master": standard}), ("across_roll", colors):
             limits = [round(limit * 100) for limit in requirement[kind].values()]
             for position, color in colors.items():
@@ -118,13 +118,13 @@ def is_refused(buyer, roll, length):
     return length is not None and (min(distances), max(distances)) != (0, length)
 
 
-def expected(buyer, master, roll, length, under=None):
+def expected(buyer, master, roll, length, under=None, tables=LAMPS):
     """Returns the exit code, and the whole report as the cells of each line."""
     lamps = [one["lamp"] for one in buyer["requirements"] if under in (None, one["lamp"])]
     if is_refused(buyer, roll, length) or not lamps:
         return NO_VERDICT, []
 
-    comparisons = list(compare(buyer, master, roll))
+    comparisons = list(compare(buyer, master, roll, tables))
     failures = [one for one in comparisons if one.lamp in lamps and verdict_of(one) != "approve"]
     verdict = max(map(verdict_of, comparisons), key=VERDICTS.get)
 
@@ -222,7 +222,7 @@ def plan_lines(rows):
     return [*lines, [total]]
 
 
-def run(buyer, master, roll, length, options=()):
+def run(buyer, master, roll, length, options=(), lamps=EXAMPLE / "lamps.csv"):
     """Returns the program's exit code and report, in the form above."""
     Path("buyer.json").write_text(json.dumps(buyer))
     with open("master.csv", "w") as file:
@@ -232,7 +232,7 @@ def run(buyer, master, roll, length, options=()):
         csv.writer(file).writerows([["meters", "lane", *WAVELENGTHS], *rows])
 
     command = [os.environ["PROGRAM"], "roll.csv", "--master", "master.csv", "--buyer", "buyer.json"]
-    command += ["--lamps", EXAMPLE / "lamps.csv", "--weights", EXAMPLE / "weights.csv"]
+    command += ["--lamps", lamps, "--weights", EXAMPLE / "weights.csv"]
     command += [] if length is None else ["--length", str(length)]
     done = subprocess.run([*command, *options], capture_output=True, text=True)
     assert (done.stderr != "") == (done.returncode == NO_VERDICT), done
@@ -315,6 +315,33 @@ def check_refusals():
         codes.add(check(case, buyer, master, jumbled(rng, roll), length))
 
     assert codes == {NO_VERDICT, *VERDICTS.values()}, "every outcome should come up"
+
+
+def shared(columns, power):
+    """Hands each of a finer lamp's values to the two wavelengths beside it, by nearness."""
+    totals = dict.fromkeys(WAVELENGTHS, 0)
+    for nanometers, value in zip(columns, power):
+        past = nanometers % 10
+        totals[nanometers - past] += value * (10 - past) / 10
+        if past:
+            totals[nanometers - past + 10] += value * past / 10
+    return list(totals.values())
+
+
+def check_fine_lamps():
+    rng = random.Random(6)
+    for case in range(60):
+        columns = range(400, 701, rng.choice([1, 2, 5]))
+        fine = {lamp: [rng.choices([1, 300], [30, 1])[0] for _ in columns] for lamp in LAMPS}
+        with open("lamps.csv", "w") as file:
+            csv.writer(file).writerows([["lamp", *columns], *([lamp, *fine[lamp]] for lamp in fine)])
+
+        buyer, master = random_buyer(rng), dyed(rng, [0.2] * len(WAVELENGTHS), 2)
+        roll = [(0, lane, dyed(rng, master, 0.1)) for lane in LANES]
+        tables = {lamp: shared(columns, power) for lamp, power in fine.items()}
+        actual = run(buyer, master, roll, None, lamps="lamps.csv")
+        wanted = expected(buyer, master, roll, None, tables=tables)
+        assert actual == wanted, f"case {case}, for {buyer}:\n{actual}\nbut expected\n{wanted}"
 
 
 def drifting_roll(rng, master):
@@ -409,6 +436,7 @@ def check_long_roll():
 
 check_random_rolls()
 check_refusals()
+check_fine_lamps()
 check_long_roll()
 check_plans()
 check_one_lamp()
