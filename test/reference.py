@@ -36,6 +36,7 @@ WEIGHTS = read_table("weights.csv")
 EXAMPLE_BUYER = json.loads((EXAMPLE / "buyer.json").read_text())
 
 
+@cache
 def lab(power, reflectance):
     def f(axis):
         white = sum(p * w for p, w in zip(power, WEIGHTS[axis]))
@@ -45,6 +46,7 @@ def lab(power, reflectance):
     return 116 * f("y") - 16, 500 * (f("x") - f("y")), 200 * (f("y") - f("z"))
 
 
+@cache
 def lch(color):
     return color[0], math.hypot(color[1], color[2]), math.atan2(color[2], color[1]) % math.tau
 
@@ -87,8 +89,9 @@ def compare(buyer, master, roll, tables=LAMPS):
     """Yields each reading against the master, and against the first that's least like it."""
     for requirement in buyer["requirements"]:
         lamp = requirement["lamp"]
-        standard = lab(tables[lamp], master)
-        colors = {f"{meters:g} m {lane}": lab(tables[lamp], values) for meters, lane, values in roll}
+        power = tuple(tables[lamp])
+        standard = lab(power, tuple(master))
+        colors = {f"{meters:g} m {lane}": lab(power, tuple(values)) for meters, lane, values in roll}
         for kind, references in ("from_master", {"master": standard}), ("across_roll", colors):
             limits = [round(limit * 100) for limit in requirement[kind].values()]
             for position, color in colors.items():
