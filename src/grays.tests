@@ -1,10 +1,10 @@
-// A world for tests in which the observer is color-blind and each of two lamps lights one band.
-// So every sample is a gray, and its lightness under each lamp can be chosen freely.
+// A world for tests in which each of two lamps lights one band, and the observer sees color only in
+// the third. So every sample is a gray, and its lightness under each lamp can be chosen freely.
 import ./approval { judge }
 import ./buyer { Buyer, Requirement, Tolerance, Verdict }
-import ./color { Lamp, Weights }
+import ./color { Lamp }
 import ./roll { Lane, Meters, Position, Reading, Roll }
-import ./samples { bands }
+import ./samples { bands, peaked_weights }
 import ./spectrum { Reflectance }
 import ./standard { Standard }
 
@@ -31,9 +31,8 @@ pub fn standard_for(requirements: [Requirement]) -> Standard {
     Lamp { name: "daylight", power: bands(1.0, 0.0, 0.0) },
     Lamp { name: "shop", power: bands(0.0, 0.0, 1.0) },
   ]
-  flat = bands(1.0, 1.0, 1.0)
   buyer = Buyer { formula: :cielab, requirements }
-  Standard.new(gray(50.0), lamps, Weights { x: flat, y: flat, z: flat }, buyer)
+  Standard.new(gray(50.0), lamps, peaked_weights(gray(50.0)), buyer)
 }
 
 pub fn both_lamps() -> Standard { standard_for([requirement("daylight"), requirement("shop")]) }

@@ -1,5 +1,5 @@
 import ./buyer { Tolerance }
-import ./samples { band_weights, bands, even_lamp }
+import ./samples { band_weights, bands, even_lamp, peaked_weights }
 import ./spectrum { Level, Nanometers, Spectrum }
 
 fn buyer_requiring(names: [Str]) -> Buyer {
@@ -62,7 +62,7 @@ test "a master at other wavelengths is refused" {
 fn outcome(first: Nanometers, step: Nanometers, size: Size) -> Text {
   flat = Spectrum { first, step, values: List.filled(size, 0.5) }
   lamps = [Lamp { name: "flat", power: flat }]
-  weights = Weights { x: flat, y: flat, z: flat }
+  weights = peaked_weights(flat)
   _ = Standard.new(flat, lamps, weights, buyer_requiring(["flat"])) catch e { return "{e}" }
   "accepted"
 }
@@ -89,13 +89,7 @@ fn table_at(step: Step, value_at: fn(Int) -> Level) -> Spectrum {
 
 type Step = Int where 1 <= it <= 10
 
-fn weights_at(step: Step) -> Weights {
-  Weights {
-    x: table_at(step, at => if at == 400 + 3 * step { 2.0 } else { 1.0 }),
-    y: table_at(step, at => if at == 400 + 2 * step { 2.0 } else { 1.0 }),
-    z: table_at(step, at => if at == 400 + step { 2.0 } else { 1.0 }),
-  }
-}
+fn weights_at(step: Step) -> Weights { peaked_weights(table_at(step, _ => 1.0)) }
 
 // Returns the power by which readings at this step are judged under a lamp.
 fn power_used(power: Spectrum, step: Step) -> Spectrum {
