@@ -23,6 +23,24 @@ pub spec fn can_see_by(lamp: Lamp, weights: Weights) -> Bool {
   has_white(lamp, weights.x) and has_white(lamp, weights.y) and has_white(lamp, weights.z)
 }
 
+// Whether the column `at` has a row's first largest value.
+spec fn is_peak(row: Spectrum, at: Int) -> Bool {
+  0 <= at < row.values.size and every i, value in row.values {
+    value <= row.values[at] and (i >= at or value < row.values[at])
+  }
+}
+
+// Whether z peaks before y, and y before x, as they do for any observer.
+pub spec fn Weights.peak_in_order(self) -> Bool {
+  any z in 0..@z.values.size {
+    any y in 0..@y.values.size {
+      any x in 0..@x.values.size {
+        is_peak(@z, z) and is_peak(@y, y) and is_peak(@x, x) and z < y < x
+      }
+    }
+  }
+}
+
 spec fn are_shares(shares: [F64], lamp: Lamp, weight: Spectrum) -> Bool {
   shares.size == lamp.power.values.size == weight.values.size and every i, share in shares {
     identical(share, lamp.power.values[i] * weight.values[i] / white_of(lamp, weight))

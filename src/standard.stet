@@ -69,6 +69,9 @@ pub fn Standard.new(master: Reflectance, lamps: [Lamp], weights: Weights, buyer:
     every booth in result.booths { booth.light.has_weights(weights) }
   }
 
+  // No verdict rests on weights whose rows were swapped, or pasted over each other.
+  claim if succeeds { weights.peak_in_order() }
+
   // A short table is named as that, before it can be refused as one that doesn't match the others.
   master.check_coverage("the master")
   weights.x.check_coverage("the color weights")

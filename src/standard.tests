@@ -183,3 +183,48 @@ test "a finer lamp doesn't excuse a master and weights that differ" {
 test "a finer lamp whose shares add up to more than a float holds is refused" {
   expect power_used(table_at(5, _ => F64.max_value()), 10) fails LampError.no_white("shop")
 }
+
+// Returns "accepted", or else the reason why these weights aren't.
+fn weights_outcome(weights: Weights, lamp: Lamp = even_lamp()) -> Text {
+  _ = Standard.new(gray(), [lamp], weights, buyer_requiring([lamp.name])) catch e { return "{e}" }
+  "accepted"
+}
+
+// A row of weights that adds up to `sum`. It has its largest value at `peak`, and again later.
+data Curve { peak: Column, again: LaterColumn, sum: Sum }
+type Column = Int where 0 <= it <= 2
+type LaterColumn = Int where 3 <= it <= 34
+type Sum = Int where 96 <= it <= 101
+
+fn Curve.row(self, scale: Level) -> Spectrum {
+  var values = List.filled(35, 2)
+  values[@peak] = 13
+  values[@again] = 13
+  values.push(@sum - values.sum())
+  Spectrum { first: 400, step: 10, values: values.map(value => Level(F64(value) * scale)) }
+}
+
+test "weights are accepted just if their peaks are in order, and their sums within 97%" (
+  x: Curve,
+  y: Curve,
+  z: Curve,
+) {
+  // Few drawn peaks are in order, so the sums are also tried with some that are.
+  (x_peak, y_peak, z_peak) = each((x.peak, y.peak, z.peak), (2, 1, 0))
+  scale = each(1.0, 0.01, 1e-300, 1e307)
+  weights = Weights {
+    x: Curve { ..x, peak: x_peak }.row(scale),
+    y: Curve { ..y, peak: y_peak }.row(scale),
+    z: Curve { ..z, peak: z_peak }.row(scale),
+  }
+
+  power = 1.0 / scale
+  answer = weights_outcome(weights, Lamp { name: "even", power: bands(power, power, power) })
+  smallest = min(x.sum, min(y.sum, z.sum))
+  largest = max(x.sum, max(y.sum, z.sum))
+  if z_peak < y_peak < x_peak and 100 * smallest >= 97 * largest {
+    expect answer == "accepted"
+  } else {
+    expect answer.contains("observer")
+  }
+}
