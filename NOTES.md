@@ -19,6 +19,7 @@
 13. Asking for one lamp's report changes neither the roll's verdict, its exit code nor its cutting plan.
 14. Every difference, limit and direction in one lamp's report is the same as in the full report.
 15. No part of a finer lamp's power is lost.
+16. No roll gets a verdict from color weights whose peaks are out of order, or whose smallest sum is under 97% of the largest.
 
 ## Other rules
 - Separate rooms is earned by the buyer's second, wider limit: a roll gets it if it misses a first limit, but keeps within the second ones under every required lamp. Where there's no second limit, any miss means a redye.
@@ -32,6 +33,8 @@
 - Failures are listed by the buyer's order of lamps, with those against the master first, and then in the order of the roll's file.
 - A reflectance is a fraction, and files state no unit. It must be from 0 to 2. That leaves room for fluorescent dyes, and refuses readings in percent, except those of a very deep black. No table may have a negative value.
 - No reading or color weight is interpolated. Wavelengths outside 400 to 700 nm count like any others.
+- Weights that aren't an observer's are named after a missing lamp, and after a wrong range or step in the master, the weights or a required lamp. They're named before a lamp that gives no white, and before any fault in the roll's file, which is read last.
+- Sums that miss 97% by under 10⁻¹² are accepted, as arithmetic noise.
 - A buyer must require at least one lamp, and may name each only once. Names must match exactly. An unknown field in the buyer's file is refused.
 - A required lamp must have exactly one table, and must give a white some X, Y and Z. A finer one whose shares add up to more than a float holds is refused as giving none. Other lamps in the file only have to be well formed.
 - The lamp file's first header must be labeled `lamp`. Only a later one may have another label.

@@ -99,6 +99,10 @@ Each CSV file has a row for each spectrum: its labels, and then a column for eac
 
 **Don't drop a lamp's columns to make it fit the readings.** A shop lamp has much of its power in narrow lines, and without those a roll that needs redyeing can pass. The program can't tell that a table was thinned. Give the whole table. It's accepted if it has the other tables' first and last wavelengths, and its step divides theirs, as 1, 2 and 5 nm divide 10. A value at one of the readings' wavelengths counts there whole. Any other is shared between the two beside it, by nearness: at 10 nm, 432 gives four fifths to 430 and one fifth to 440.
 
+**The color weights must look like an observer's.** z must peak at a shorter wavelength than y, and y than x, where a row's peak is its first largest value. And the smallest of the three rows' sums must be at least 97% of the largest. Other weights are refused.
+
+That rule has a limit. It catches a row that's pasted over another, or daylight multiplied in, but it doesn't show that the weights are right. They still pass if the lamp that's multiplied in is nearly even, if each row was scaled to the same sum afterward, or if all three rows have slipped by a column. Such weights can give the wrong verdict, so take yours from a published table of color matching functions.
+
 Files state no unit, so readings in percent are caught only by a value above 2. A very deep black in percent, which returns at most 2% at every wavelength, isn't caught. It's judged a hundred times too bright, and can get the wrong verdict.
 
 Lamp files may be pasted end to end. A later row is a header if it's labeled `lamp`, or if its values are whole numbers, all 300 or more, that rise or fall in equal steps. A row of equal values is a lamp. A header with the first header's wavelengths is skipped, and any other is refused, naming its line.
@@ -148,7 +152,7 @@ pub fn print_plan(standard: Standard, roll: Str) {
 }
 ```
 
-The library refuses what the command does. `Standard.new` and `judge` fail on too little of the spectrum, and `Roll.new` on a roll that doesn't fit its length. A chroma weight below 1 isn't a `ChromaWeight`, so no `Buyer` can hold one: `ChromaWeight.of` returns none for it. Likewise `CutRules` can't hold a `cut` or a `max_gap` that isn't above 0. `plan_cuts` fails on a roll with no length, and on any that `judge` refuses.
+The library refuses what the command does. `Standard.new` and `judge` fail on too little of the spectrum, `Standard.new` on weights that aren't an observer's, and `Roll.new` on a roll that doesn't fit its length. A chroma weight below 1 isn't a `ChromaWeight`, so no `Buyer` can hold one: `ChromaWeight.of` returns none for it. Likewise `CutRules` can't hold a `cut` or a `max_gap` that isn't above 0. `plan_cuts` fails on a roll with no length, and on any that `judge` refuses.
 
 Time grows with the square of the number of readings. Under three lamps, 3,000 took a quarter of a second and 30,000 took 24 seconds. With a cutting plan, they took 0.6 and 51 seconds.
 
@@ -192,7 +196,8 @@ The proofs are about the library: from the records given to `Standard.new` and `
 - A roll is accepted exactly when it has readings, no position is read twice, both edges and the middle are read at each distance, and it fits any length that's given. It's then judged exactly when every reading has the master's wavelengths.
 - To fit its length, a roll must be read at 0 m and at that length, and nowhere beyond. If it doesn't, the refusal names the position described under "The command". A roll that fits may still have lost data: rows lost from between the ends, or digits lost from the file's last number, go unnoticed.
 - No verdict rests on a master, a required lamp, a color weight or a reading that leaves out part of 400 to 700 nm, or has steps over 10 nm. So every wavelength in that range is within 5 nm of one in the tables.
-- `Standard.new` accepts its tables exactly when the master has that range and step, and each required lamp has just one table, which is usable. A usable table, after any sharing of finer steps, has the same wavelengths as the master and the weights, and gives a white an X, Y and Z that a float can hold. Any ordinary lamp and weights that overlap give such a white (values up to 10¹², and both at least 10⁻⁹ at some wavelength).
+- `Standard.new` accepts its tables exactly when the master has that range and step, the weights pass the check for an observer's, and each required lamp has just one table, which is usable. A usable table, after any sharing of finer steps, has the same wavelengths as the master and the weights, and gives a white an X, Y and Z that a float can hold. Any ordinary lamp and weights that overlap give such a white (values up to 10¹², and both at least 10⁻⁹ at some wavelength).
+- No verdict rests on weights unless z peaks before y, and y before x, and no others are refused for their peaks. The rule on their sums is only tested.
 - A lamp is shared only if it has the master's first and last wavelengths, and a finer step that divides the master's. Any other is used as it's given. That every such lamp is accepted is only tested.
 - A CSV header is accepted only if its wavelengths are evenly spaced, and a buyer only if it names no lamp twice.
 

@@ -1,6 +1,7 @@
 // Works out the color that a sample shows under a lamp, in CIELAB.
 part color_terms
 
+import arrays
 import ./spectrum { Level, Reflectance, Spectrum }
 
 // A lamp's power at each wavelength, on any scale.
@@ -9,6 +10,44 @@ pub data Lamp { name: Text, power: Spectrum }
 // How much each wavelength adds to X, Y and Z. These are an observer's color matching functions,
 // with no lamp multiplied in.
 pub data Weights { x: Spectrum, y: Spectrum, z: Spectrum }
+
+pub type ObserverError = peaks_out_of_order | uneven_sums
+
+pub ObserverError is Shown {
+  fn text(self) -> Text {
+    rule = match self {
+      :peaks_out_of_order => "z must peak at a shorter wavelength than y, and y than x"
+      :uneven_sums => "the smallest of the three rows' sums must be at least 97% of the largest"
+    }
+
+    "the color weights aren't an observer's: {rule}"
+  }
+}
+
+// Fails if the weights plainly aren't an observer's. Peaks are compared by column, since rows at
+// different wavelengths are refused anyway.
+pub fn Weights.check_observer(self) fails ObserverError {
+  claim never panics
+  claim (fails :peaks_out_of_order) == not @peak_in_order()
+
+  z = peak_column(@z) else fail :peaks_out_of_order
+  y = peak_column(@y) else fail :peaks_out_of_order
+  x = peak_column(@x) else fail :peaks_out_of_order
+  if not z < y < x { fail :peaks_out_of_order }
+
+  // The sums are in units of the highest peak, so that weights on any scale have one. The slack
+  // keeps floating-point noise from refusing an exact 97%.
+  highest = max(@x.values[x], max(@y.values[y], @z.values[z]))
+  [a, b, c] = arrays.map([@x, @y, @z], row => row.values.sum(value => value / highest))
+  if min(a, min(b, c)) < (0.97 - 1e-12) * max(a, max(b, c)) { fail :uneven_sums }
+}
+
+fn peak_column(row: Spectrum) -> Int? {
+  claim (result is none) == row.values.is_empty()
+  claim if result is some(at) { is_peak(row, at) }
+
+  row.values.find_max_by(value => value)
+}
 
 // No reflectance up to 2 gives a coordinate beyond 570.
 pub type Coordinate = F64 where -1000.0 <= it <= 1000.0

@@ -1,6 +1,6 @@
 // The master sample, as it looks under each lamp that the buyer requires.
 import ./buyer { Buyer, Requirement }
-import ./color { Color, Lamp, LampError, Light, Weights, can_see_by }
+import ./color { Color, Lamp, LampError, Light, ObserverError, Weights, can_see_by }
 import ./difference { Formula, Scale }
 import ./spectrum { CoverageError, Reflectance }
 
@@ -35,12 +35,14 @@ pub type Standard { pub readonly master: Reflectance, pub readonly booths: List<
 
 // Lamps that the buyer doesn't require are ignored.
 pub fn Standard.new(master: Reflectance, lamps: [Lamp], weights: Weights, buyer: Buyer) -> Standard
-    fails StandardError | LampError | CoverageError {
+    fails StandardError | LampError | CoverageError | ObserverError {
   claim never panics except [color.response_out_of_range, difference.cosine_out_of_range]
   claim succeeds
-    == (master.covers_visible_light() and every requirement in buyer.requirements {
-      has_usable_lamp(lamps, requirement.lamp, weights, master)
-    })
+    == (master.covers_visible_light()
+      and weights.check_observer() succeeds
+      and every requirement in buyer.requirements {
+        has_usable_lamp(lamps, requirement.lamp, weights, master)
+      })
 
   // Each of the buyer's requirements gets a booth, with the supplied lamp of that name.
   claim if succeeds {
@@ -79,15 +81,26 @@ pub fn Standard.new(master: Reflectance, lamps: [Lamp], weights: Weights, buyer:
   weights.z.check_coverage("the color weights")
 
   var booths = List<Booth>()
-  for requirement in buyer.requirements {
+  for at, requirement in buyer.requirements {
+    invariant every done in buyer.requirements[..at] {
+      has_usable_lamp(lamps, done.lamp, weights, master)
+    }
+
     lamp = find_lamp(lamps, requirement.lamp)
     lamp.power.check_coverage("each required lamp")
-    light = Light.new(fit_lamp(lamp, weights, master), weights)
+    light = Light.new(fit_lamp(lamp, weights, master), weights) catch :no_white(name) {
+      weights.check_observer()  // The lamp isn't to blame for a row of zeros.
+      fail LampError.no_white(name)
+    }
+
     if not master.has_wavelengths_of(light.lamp.power) { fail StandardError.master_wavelengths }
 
     seen = light.color_of(master)
     booths.push(Booth { requirement, light, master: seen, scale: Scale.new(buyer.formula, seen) })
   }
+
+  // This comes last, so that a wrong range or step is named first.
+  weights.check_observer()
 
   Standard { master, booths }
 }

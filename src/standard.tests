@@ -228,3 +228,42 @@ test "weights are accepted just if their peaks are in order, and their sums with
     expect answer.contains("observer")
   }
 }
+
+test "a row of zeros is blamed on the weights, and not on the lamp" {
+  zeros = bands(0.0, 0.0, 0.0)
+  weights = each(
+    Weights { ..band_weights(), x: zeros },
+    Weights { ..band_weights(), z: zeros },
+    Weights { x: zeros, y: zeros, z: zeros },
+  )
+  expect weights_outcome(weights).contains("observer")
+}
+
+test "sums at exactly 97% are accepted, and any lower are refused" {
+  (level, is_accepted) = each((0.97, true), (0.9699999, false))
+  weights = each(
+    Weights { ..band_weights(), x: bands(0.0, 0.0, level) },
+    Weights { ..band_weights(), y: bands(0.0, level, 0.0) },
+    Weights { ..band_weights(), z: bands(level, 0.0, 0.0) },
+  )
+  expect (weights_outcome(weights) == "accepted") == is_accepted
+}
+
+test "a wrong range or step is named before weights that aren't an observer's" {
+  flat = bands(1.0, 1.0, 1.0)
+  short = Spectrum { ..flat, first: 410 }
+  coarse = Spectrum { ..flat, step: 20 }
+  (row, power, message) = each(
+    (short, flat, "the color weights must cover 400 to 700 nm"),
+    (coarse, flat, "the color weights must go in steps of at most 10 nm"),
+    (flat, short, "each required lamp must cover 400 to 700 nm"),
+    (flat, coarse, "each required lamp must go in steps of at most 10 nm"),
+    (
+      flat,
+      Spectrum { ..flat, step: 9 },
+      "lamp shop and the color weights have different wavelengths",
+    ),
+  )
+  expect weights_outcome(Weights { x: row, y: row, z: row }, Lamp { name: "shop", power })
+    == message
+}
