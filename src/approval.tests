@@ -1,5 +1,5 @@
 import ./buyer { Buyer, Requirement }
-import ./grays { both_lamps, gray, requirement, roll_of, sample, standard_for }
+import ./grays { Shading, both_lamps, gray, requirement, roll_of, sample, standard_for }
 import ./samples { band_weights, bands, even_lamp }
 import ./spectrum { Spectrum }
 
@@ -176,4 +176,29 @@ test "a lamp that the buyer doesn't require has no findings, even if it has a ta
   lamp = each("daylight", "Shop", "shop ", "sho", "")
   judgement = judge(standard_for([requirement("shop")]), roll_of(List.filled(3, gray(50.0))))
   expect judgement.findings_under(lamp) fails LampNotRequired { .. }
+}
+
+test "the worst failure never leads with the reading that's nearer the master" (
+  first: Shading,
+  rest: List<Shading>,
+) {
+  roll = roll_of(first.samples() + rest.flat_map(shading => shading.samples()))
+  judgement = judge(both_lamps(), Roll.new(each(roll.readings, roll.readings.reversed())))
+  findings = each(
+    judgement.findings(),
+    judgement.findings_under("daylight"),
+    judgement.findings_under("shop"),
+  )
+  if findings.worst_failure is some(worst) and worst.reference is :reading(other) {
+    expect judgement.from_master(worst.lamp, worst.position)
+      >= judgement.from_master(worst.lamp, other)
+  }
+}
+
+fn Judgement.from_master(self, lamp: Str, position: Position) -> Amount {
+  found = @comparisons.first_where(one => {
+    one.lamp == lamp and one.position == position and one.reference is :master
+  })
+
+  found?.difference.total else panic("every reading is compared with the master")
 }

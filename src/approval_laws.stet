@@ -101,3 +101,43 @@ pub proof fn just_the_required_lamps_can_be_chosen(standard: Standard, roll: Rol
       == any booth in standard.booths { booth.requirement.lamp == lamp }
   }
 }
+
+// The dyer corrects the reading that "Worst" leads with, so it's never nearer the master than the
+// one that it's set against.
+pub proof fn the_worst_failure_leads_with_the_odd_reading(
+  standard: Standard,
+  roll: Roll,
+  lamp: Str,
+) {
+  spec booths = standard.booths
+  spec readings = roll.readings
+
+  // The prover can't see that a subtraction rounds alike both ways, so this is only tested.
+  require every booth in booths { is_symmetric(booth, readings) }
+
+  claim if judge(standard, roll) returns judgement and judgement.worst_failure() is some(worst) {
+    leads_with_the_further(worst, booths, readings)
+  }
+
+  claim if judge(standard, roll) returns judgement
+      and judgement.findings_under(lamp) returns shown
+      and shown.worst_failure is some(worst) {
+    leads_with_the_further(worst, booths, readings)
+  }
+}
+
+spec fn is_symmetric(booth: Booth, readings: [Reading]) -> Bool {
+  every one in readings {
+    every other in readings { apart(booth, one, other) == apart(booth, other, one) }
+  }
+}
+
+spec fn leads_with_the_further(shown: Comparison, booths: [Booth], readings: [Reading]) -> Bool {
+  shown.reference is :master or any booth in booths {
+    any one in readings {
+      any other in readings {
+        is_between(shown, booth, one, other) and off_master(booth, other) <= off_master(booth, one)
+      }
+    }
+  }
+}

@@ -111,3 +111,14 @@ test "two colors are as far apart either way round" (
   expect scale.distance(one, other) == scale.distance(other, one)
   expect scale.distance(one, other) >= 0
 }
+
+test "two colors are as far apart whichever comes first" (
+  formula: Formula,
+  master: Color,
+  one: Color,
+  other: Color,
+) {
+  scale = Scale.new(formula, master)
+  expect scale.unrounded_distance(one, other) == scale.unrounded_distance(other, one)
+  expect scale.distance(one, other) == scale.distance(other, one)
+}
