@@ -20,6 +20,7 @@
 14. Every difference, limit and direction in one lamp's report is the same as in the full report.
 15. No part of a finer lamp's power is lost.
 16. No roll gets a verdict from color weights whose peaks are out of order, or whose smallest sum is under 97% of the largest.
+17. "Worst" never leads with a reading that's nearer the master than the one that it's set against, going by their rounded differences.
 
 ## Other rules
 - Separate rooms is earned by the buyer's second, wider limit: a roll gets it if it misses a first limit, but keeps within the second ones under every required lamp. Where there's no second limit, any miss means a redye.
@@ -29,7 +30,7 @@
 - A difference is rounded up to a hundredth, after anything under half a millionth is dropped as arithmetic noise. One that equals its limit passes. Limits have at most two decimals.
 - Across the roll, a failing reading is listed once for each lamp, against the reading that's least like it. If several have the same rounded difference from it, that's the first in the roll's file. One odd reading makes all that it's too far from fail against it.
 - CMC's weights for lightness, chroma and hue always come from the master, even between two readings, so their order doesn't matter.
-- The "Worst" line is the failure that's furthest over its approve limit, among those that decided the verdict. A tie goes to the first listed. With `--under`, it's chosen as if that lamp were the only one, so it's shown whenever that lamp has a failure, even if another lamp decided the verdict.
+- The "Worst" line is the failure that's furthest over its approve limit, among those that decided the verdict. A tie goes to the one whose reading has the largest rounded difference from the master, under that failure's lamp, and then to the first listed. With `--under`, it's chosen as if that lamp were the only one, so it's shown whenever that lamp has a failure, even if another lamp decided the verdict.
 - Failures are listed by the buyer's order of lamps, with those against the master first, and then in the order of the roll's file.
 - A reflectance is a fraction, and files state no unit. It must be from 0 to 2. That leaves room for fluorescent dyes, and refuses readings in percent, except those of a very deep black. No table may have a negative value.
 - No reading or color weight is interpolated. Wavelengths outside 400 to 700 nm count like any others.

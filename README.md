@@ -13,7 +13,7 @@ It's a Stet library, with a small command that drives it.
 In this roll, each edge is close enough to the master, but they're off in opposite directions:
 
     Verdict: approve for separate rooms
-    Worst: 30 m left against 30 m right under daylight is 1.63 lighter, 0.22 yellower, 0.09 redder
+    Worst: 30 m right against 30 m left under daylight is 1.63 darker, 0.22 bluer, 0.09 greener
 
     Largest differences
     lamp      from master  across roll
@@ -26,7 +26,7 @@ In this roll, each edge is close enough to the master, but they're off in opposi
     daylight  30 m left   30 m right        0.74  0.50/0.90  separate rooms  1.63 lighter, 0.22 yellower, 0.09 redder
     daylight  30 m right  30 m left         0.74  0.50/0.90  separate rooms  1.63 darker, 0.22 bluer, 0.09 greener
 
-`difference` is by the buyer's formula. `direction` is the unweighted ΔL\*, Δa\* and Δb\*, so it can be larger. Also try roll-good.csv, and roll-showroom.csv, which matches only in daylight.
+Where two readings fail against each other, "Worst" leads with the one that's further from the master. `difference` is by the buyer's formula. `direction` is the unweighted ΔL\*, Δa\* and Δb\*, so it can be larger. Also try roll-good.csv, and roll-showroom.csv, which matches only in daylight.
 
 The exit code is 0 to approve, 3 for separate rooms, 4 to redye, and 2 if there's no verdict.
 
@@ -167,7 +167,8 @@ The proofs are about the library: from the records given to `Standard.new` and `
 - Opposite errors never cancel: adding a reading can't improve a verdict.
 - Opposite errors add up. If one reading is lighter than the master and another is darker, the roll is approved, fully or for separate rooms, only if the sum of the two errors is within that verdict's limit across the roll. The same goes for red and green, and for yellow and blue. By CMC, the proof counts that sum in the most forgiving of the formula's three units.
 - Each failure has the lamp and the positions at which its difference was measured, and every reading that's over a limit is among the failures. They come in the order of the buyer's lamps and then of the readings. Across the roll, each is against the first of the readings that are least like it.
-- The worst failure is, of those that decided the verdict, the first that's furthest over its approve limit.
+- The worst failure is, of those that decided the verdict, the one that's furthest over its approve limit. A tie goes to the one whose reading is furthest from the master under its lamp, and then to the first listed.
+- The worst failure never leads with a reading that's nearer the master than the one that it's set against, going by their rounded differences. That goes for one lamp's findings too. The proof takes it as given that two readings are as far apart whichever comes first, which is only tested.
 - Identical readings have zero difference, and a roll that's identical to the master is approved.
 
 **One lamp's findings.** Proved:

@@ -18,6 +18,7 @@ pub data Comparison {
   reference: Reference,
   difference: Difference,
   tolerance: Tolerance,
+  from_master: Amount,  // How far the reading at `position` is from the master under this lamp.
 }
 
 pub fn Comparison.verdict(self) -> Verdict { @tolerance.verdict(@difference.total) }
@@ -49,8 +50,9 @@ pub fn Judgement.failures(self) -> List<Comparison> {
   @comparisons.filter(comparison => comparison.verdict() != :approve)
 }
 
-// Returns the failure that decided the verdict. Of several, it's the first that's furthest over its
-// limit for approval.
+// Returns the failure that decided the verdict. Of several, it's the one that's furthest over its
+// limit for approval. Two readings fail against each other by the same amount, so a tie goes to the
+// reading that's furthest from the master, and then to the first.
 pub fn Judgement.worst_failure(self) -> Comparison? {
   claim never panics
   claim (result is none) == (@verdict() == :approve)
@@ -63,7 +65,7 @@ pub fn Judgement.worst_failure(self) -> Comparison? {
 
   verdict = @verdict()
   deciding = @failures().filter(failure => failure.verdict() == verdict)
-  deciding.min_by(failure => failure.tolerance.approve - failure.difference.total)
+  deciding.max_by(one => (one.difference.total - one.tolerance.approve, one.from_master))
 }
 
 // What a report shows. The verdict is always the roll's, under all the required lamps, even where
@@ -237,12 +239,16 @@ fn compare_with_master(booth: Booth, readings: [Reading]) -> List<Comparison> {
   claim covers_master(result, booth, readings)
   claim lists_master(result, booth, readings)
 
-  readings.map(reading => Comparison {
-    lamp: booth.requirement.lamp,
-    position: reading.position,
-    reference: :master,
-    difference: booth.scale.difference(booth.master, booth.light.color_of(reading.reflectance)),
-    tolerance: booth.requirement.from_master,
+  readings.map(reading => {
+    difference = booth.scale.difference(booth.master, booth.light.color_of(reading.reflectance))
+    Comparison {
+      lamp: booth.requirement.lamp,
+      position: reading.position,
+      reference: :master,
+      difference,
+      tolerance: booth.requirement.from_master,
+      from_master: difference.total,
+    }
   })
 }
 
@@ -271,6 +277,7 @@ fn compare_across(booth: Booth, readings: [Reading]) -> List<Comparison> {
       reference: :reading(readings[farthest].position),
       difference: booth.scale.difference(colors[farthest], colors[i]),
       tolerance: booth.requirement.across_roll,
+      from_master: booth.scale.distance(booth.master, colors[i]),
     }
   })
 }

@@ -202,3 +202,17 @@ fn Judgement.from_master(self, lamp: Str, position: Position) -> Amount {
 
   found?.difference.total else panic("every reading is compared with the master")
 }
+
+test "a tie for the worst goes by the distance from the master under each failure's own lamp" {
+  // Both lamps show 1.40 across the roll. The left edge is furthest off in daylight, at 0.80, and
+  // the right edge in the shop, at 0.90.
+  roll = roll_of([sample(50.8, 50.5), gray(50.0), sample(49.4, 49.1)])
+  expect judge(both_lamps(), roll).worst_failure()?.summary()
+    == "shop: 0 m right is -1.40 from 0 m left"
+}
+
+test "of readings that round to the same distance from the master, the first listed is worst" {
+  roll = roll_of([gray(50.695), gray(50.0), gray(49.301)])
+  expect judge(both_lamps(), roll).worst_failure()?.summary()
+    == "daylight: 0 m left is 1.39 from 0 m right"
+}

@@ -124,6 +124,18 @@ pub proof fn the_worst_failure_leads_with_the_odd_reading(
       and shown.worst_failure is some(worst) {
     leads_with_the_further(worst, booths, readings)
   }
+
+  if judge(standard, roll) returns judgement {
+    if judgement.worst_failure() is some(worst) {
+      the_worst_wins_its_ties(judgement, lamp)
+      the_mirror_image_lost(worst, judgement.comparisons, booths, readings)
+    }
+
+    if judgement.findings_under(lamp) returns shown and shown.worst_failure is some(worst) {
+      the_worst_wins_its_ties(judgement, lamp)
+      the_mirror_image_lost(worst, judgement.comparisons, booths, readings)
+    }
+  }
 }
 
 spec fn is_symmetric(booth: Booth, readings: [Reading]) -> Bool {

@@ -55,3 +55,37 @@ proof fn failures_and_a_lamp_can_be_picked_in_either_order(comparisons: [Compari
   claim of_lamp.filter(one => one.difference.total > one.tolerance.approve)
     == failures.filter(one => one.lamp == lamp)
 }
+
+// Whether this is among the comparisons, and none that misses the same limit by as much is of a
+// reading that's further from the master.
+spec fn wins_its_ties(worst: Comparison, comparisons: [Comparison]) -> Bool {
+  comparisons.has(worst) and every other in comparisons {
+    if other.lamp == worst.lamp
+        and other.tolerance == worst.tolerance
+        and other.difference.total >= worst.difference.total {
+      other.from_master <= worst.from_master
+    }
+  }
+}
+
+proof fn the_worst_wins_its_ties(judgement: Judgement, lamp: Str) {
+  claim if judgement.worst_failure() is some(worst) { wins_its_ties(worst, judgement.comparisons) }
+  claim if judgement.findings_under(lamp) returns shown and shown.worst_failure is some(worst) {
+    wins_its_ties(worst, judgement.comparisons)
+  }
+}
+
+// The reading that `worst` is set against has a comparison of its own, which misses by as much.
+proof fn the_mirror_image_lost(
+  worst: Comparison,
+  comparisons: [Comparison],
+  booths: [Booth],
+  readings: [Reading],
+) {
+  require wins_its_ties(worst, comparisons)
+  require any booth in booths { was_measured(worst, booth, readings) }
+  require every booth in booths { covers_across(comparisons, booth, readings) }
+  require every booth in booths { is_symmetric(booth, readings) }
+
+  claim leads_with_the_further(worst, booths, readings)
+}

@@ -33,6 +33,7 @@ pub spec fn is_within(
 spec fn is_with_master(comparison: Comparison, booth: Booth, one: Reading) -> Bool {
   comparison.lamp == booth.requirement.lamp
     and comparison.position == one.position
+    and comparison.from_master == off_master(booth, one)
     and comparison.reference is :master
     and comparison.tolerance == booth.requirement.from_master
     and comparison.difference == booth.scale.difference(booth.master, color_in(booth, one))
@@ -43,6 +44,7 @@ spec fn is_with_master(comparison: Comparison, booth: Booth, one: Reading) -> Bo
 spec fn is_between(comparison: Comparison, booth: Booth, one: Reading, other: Reading) -> Bool {
   comparison.lamp == booth.requirement.lamp
     and comparison.position == one.position
+    and comparison.from_master == off_master(booth, one)
     and comparison.reference == :reading(other.position)
     and comparison.tolerance == booth.requirement.across_roll
     and comparison.difference
@@ -72,6 +74,7 @@ spec fn is_worst_across(
 ) -> Bool {
   comparison.lamp == booth.requirement.lamp
     and comparison.position == one.position
+    and comparison.from_master == off_master(booth, one)
     and comparison.reference is :reading(_)
     and comparison.tolerance == booth.requirement.across_roll
     and every other in readings { apart(booth, one, other) <= comparison.difference.total }
@@ -119,12 +122,18 @@ spec fn excess(comparison: Comparison) -> Int {
   comparison.difference.total.units - comparison.tolerance.approve.units
 }
 
-// Whether, of those that share its verdict, the one at `at` is the first that's furthest over.
+// Whether `one` is further over its limit, or as far over and its reading is further from the
+// master.
+spec fn outranks(one: Comparison, other: Comparison) -> Bool {
+  excess(one) > excess(other)
+    or (excess(one) == excess(other) and one.from_master > other.from_master)
+}
+
+// Whether, of those that share its verdict, the one at `at` is the first that none outranks.
 spec fn is_first_furthest_over(comparisons: [Comparison], at: Int) -> Bool {
   0 <= at < comparisons.size and every i, other in comparisons {
     if other.verdict() == comparisons[at].verdict() {
-      excess(other) <= excess(comparisons[at])
-        and (i >= at or excess(other) < excess(comparisons[at]))
+      not outranks(other, comparisons[at]) and (i >= at or outranks(comparisons[at], other))
     }
   }
 }

@@ -321,7 +321,7 @@ test "a roll that's read from end to end is judged as usual" with scenarios {
       exit_code: 3,
       stdout: """
         Verdict: approve for separate rooms
-        Worst: 30 m left against 30 m right under daylight is 1.63 lighter, 0.22 yellower, 0.09 redder
+        Worst: 30 m right against 30 m left under daylight is 1.63 darker, 0.22 bluer, 0.09 greener
 
         Largest differences
         lamp      from master  across roll
@@ -586,7 +586,7 @@ test "one lamp's report has its failures across the roll" with scenarios {
       exit_code: 3,
       stdout: """
         Verdict: approve for separate rooms
-        Worst: 30 m left against 30 m right under daylight is 1.63 lighter, 0.22 yellower, 0.09 redder
+        Worst: 30 m right against 30 m left under daylight is 1.63 darker, 0.22 bluer, 0.09 greener
 
         Largest differences
         lamp      from master  across roll

@@ -81,8 +81,9 @@ def direction(reference, color):
     return ", ".join(parts) or "off by under 0.01 each way"
 
 
-# The total and the limits are in hundredths. The first limit is for approval.
-Comparison = namedtuple("Comparison", "lamp position against total limits direction")
+# The total, the limits and the reading's own distance from the master are in hundredths. The first
+# limit is for approval.
+Comparison = namedtuple("Comparison", "lamp position against total limits direction from_master")
 
 
 def compare(buyer, master, roll, tables=LAMPS):
@@ -92,6 +93,10 @@ def compare(buyer, master, roll, tables=LAMPS):
         power = tuple(tables[lamp])
         standard = lab(power, tuple(master))
         colors = {f"{meters:g} m {lane}": lab(power, tuple(values)) for meters, lane, values in roll}
+        from_master = {
+            position: hundredths_apart(buyer["formula"], standard, standard, color)
+            for position, color in colors.items()
+        }
         for kind, references in ("from_master", {"master": standard}), ("across_roll", colors):
             limits = [round(limit * 100) for limit in requirement[kind].values()]
             for position, color in colors.items():
@@ -101,7 +106,7 @@ def compare(buyer, master, roll, tables=LAMPS):
                 }
                 against = max(totals, key=totals.get)
                 off = direction(references[against], color)
-                yield Comparison(lamp, position, against, totals[against], limits, off)
+                yield Comparison(lamp, position, against, totals[against], limits, off, from_master[position])
 
 
 def verdict_of(one):
@@ -135,7 +140,7 @@ def expected(buyer, master, roll, length, under=None, tables=LAMPS):
     if failures:
         gravest = max(map(verdict_of, failures), key=VERDICTS.get)
         deciding = [one for one in failures if verdict_of(one) == gravest]
-        worst = max(deciding, key=lambda one: one.total - one.limits[0])
+        worst = max(deciding, key=lambda one: (one.total - one.limits[0], one.from_master))
         where = f"{worst.position} against {worst.against} under {worst.lamp}"
         lines.append([f"Worst: {where} is {worst.direction}"])
 

@@ -21,7 +21,7 @@ expect_line 'Verdict: approve'
 
 expect_exit 3 roll-edges.csv
 expect_line 'Verdict: approve for separate rooms'
-expect_line 'Worst: 30 m left against 30 m right under daylight is 1.63 lighter, .*'
+expect_line 'Worst: 30 m right against 30 m left under daylight is 1.63 darker, .*'
 
 # This roll is all but perfect in daylight.
 expect_exit 4 roll-showroom.csv
