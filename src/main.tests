@@ -726,23 +726,30 @@ test "a roll isn't approved by choosing the one lamp under which it passes" with
       exit_code: 4,
       stdout: """
         Verdict: redye
+        Worst: 0 m right against master under showroom is 1.19 redder, 1.13 yellower, 0.58 lighter
 
         Largest differences
         lamp      from master  across roll
         daylight         0.01         0.02
+
+        Worse under other lamps
+        lamp      position    against  difference  limits     verdict         direction
+        showroom  0 m left    master         1.49  1.00/1.50  separate rooms  1.12 redder, 1.05 yellower, 0.55 lighter
+        showroom  0 m middle  master         1.53  1.00/1.50  redye           1.15 redder, 1.09 yellower, 0.57 lighter
+        showroom  0 m right   master         1.58  1.00/1.50  redye           1.19 redder, 1.13 yellower, 0.58 lighter
 
         """,
     }
   })
 }
 
-test "a lamp has its own worst failure, even if another lamp decided the verdict" with scenarios {
+test "one lamp's report leads with the failure that decided the verdict" with scenarios {
   with_example("roll-showroom.csv", () => {
     expect run_command("{arguments} --under halogen") == CommandResult {
       exit_code: 4,
       stdout: """
         Verdict: redye
-        Worst: 0 m right against master under halogen is 0.64 redder, 0.12 bluer, 0.02 darker
+        Worst: 0 m right against master under showroom is 1.19 redder, 1.13 yellower, 0.58 lighter
 
         Largest differences
         lamp     from master  across roll
@@ -753,6 +760,11 @@ test "a lamp has its own worst failure, even if another lamp decided the verdict
         halogen  0 m left    master         1.03  1.00/1.50  separate rooms  0.60 redder, 0.11 bluer, 0.02 darker
         halogen  0 m middle  master         1.06  1.00/1.50  separate rooms  0.61 redder, 0.12 bluer, 0.02 darker
         halogen  0 m right   master         1.10  1.00/1.50  separate rooms  0.64 redder, 0.12 bluer, 0.02 darker
+
+        Worse under other lamps
+        lamp      position    against  difference  limits     verdict  direction
+        showroom  0 m middle  master         1.53  1.00/1.50  redye    1.15 redder, 1.09 yellower, 0.57 lighter
+        showroom  0 m right   master         1.58  1.00/1.50  redye    1.19 redder, 1.13 yellower, 0.58 lighter
 
         """,
     }
@@ -942,6 +954,59 @@ test "the worst failure leads with the light spot, and not with a good reading" 
         showroom  4 m left    0 m left        2.05  0.80       redye    4.55 lighter, 0.73 yellower, 0.27 redder
         showroom  4 m middle  4 m left        2.05  0.80       redye    4.55 darker, 0.73 bluer, 0.27 greener
         showroom  4 m right   4 m left        2.05  0.80       redye    4.55 darker, 0.73 bluer, 0.27 greener
+
+        """,
+    }
+  })
+}
+
+test "a lamp that earns the verdict keeps its worst failure, and a plan comes last" with scenarios {
+  flawed: Text = example("roll-showroom.csv").lines()[3].trim_prefix("0,right,")
+  with_example("roll-good.csv", () => {
+    write_roll(["0", "4", "8"], (meters, lane) => match (meters, lane) {
+      ("8", "left") => flawed
+      ("8", "middle") => master_times(1.045)
+      ("8", "right") => master_times(0.945)
+      else => master_times(1.0)
+    })
+
+    expect run_command("{arguments} --length 8 --cut 4 --under daylight") == CommandResult {
+      exit_code: 4,
+      stdout: """
+        Verdict: redye
+        Worst: 8 m right against 8 m middle under daylight is 2.41 darker, 0.33 bluer, 0.13 greener
+
+        Largest differences
+        lamp      from master  across roll
+        daylight         0.61         1.09
+
+        Failures
+        lamp      position    against     difference  limits     verdict         direction
+        daylight  0 m left    8 m right         0.61  0.50/0.90  separate rooms  1.35 lighter, 0.19 yellower, 0.07 redder
+        daylight  0 m middle  8 m right         0.61  0.50/0.90  separate rooms  1.35 lighter, 0.19 yellower, 0.07 redder
+        daylight  0 m right   8 m right         0.61  0.50/0.90  separate rooms  1.35 lighter, 0.19 yellower, 0.07 redder
+        daylight  4 m left    8 m right         0.61  0.50/0.90  separate rooms  1.35 lighter, 0.19 yellower, 0.07 redder
+        daylight  4 m middle  8 m right         0.61  0.50/0.90  separate rooms  1.35 lighter, 0.19 yellower, 0.07 redder
+        daylight  4 m right   8 m right         0.61  0.50/0.90  separate rooms  1.35 lighter, 0.19 yellower, 0.07 redder
+        daylight  8 m left    8 m right         0.61  0.50/0.90  separate rooms  1.34 lighter, 0.19 yellower, 0.07 redder
+        daylight  8 m middle  8 m right         1.09  0.50/0.90  redye           2.41 lighter, 0.33 yellower, 0.13 redder
+        daylight  8 m right   8 m middle        1.09  0.50/0.90  redye           2.41 darker, 0.33 bluer, 0.13 greener
+
+        Worse under other lamps
+        lamp      position    against    difference  limits  verdict  direction
+        showroom  0 m left    8 m left         1.58  0.80    redye    1.19 greener, 1.13 bluer, 0.58 darker
+        showroom  0 m middle  8 m left         1.58  0.80    redye    1.19 greener, 1.13 bluer, 0.58 darker
+        showroom  0 m right   8 m left         1.58  0.80    redye    1.19 greener, 1.13 bluer, 0.58 darker
+        showroom  4 m left    8 m left         1.58  0.80    redye    1.19 greener, 1.13 bluer, 0.58 darker
+        showroom  4 m middle  8 m left         1.58  0.80    redye    1.19 greener, 1.13 bluer, 0.58 darker
+        showroom  4 m right   8 m left         1.58  0.80    redye    1.19 greener, 1.13 bluer, 0.58 darker
+        showroom  8 m left    8 m right        1.88  0.80    redye    1.94 lighter, 1.35 yellower, 1.26 redder
+
+        Cutting plan
+        from  to  meters  use        lot
+           0   4       4  approve    1
+           4   8       4  off shade  -
+        Total: 4 m approve, 0 m separate rooms, 4 m left over
 
         """,
     }
