@@ -108,6 +108,15 @@ pub fn Judgement.findings_under(self, lamp: Str) -> Findings fails LampNotRequir
     result.failures == @failures().filter(one => one.lamp == lamp)
   }
 
+  // No failing reading goes unnamed or is made to look better, whichever lamp it fails under.
+  claim if succeeds {
+    every failure in @failures() { result.names(failure) }
+  }
+
+  // The worst failure is always one that decided the verdict.
+  claim if succeeds { (result.worst_failure is none) == (@verdict() == :approve) }
+  claim if succeeds and result.worst_failure is some(worst) { worst.verdict() == @verdict() }
+
   // The worst failure is chosen as if there were no other lamp.
   claim if succeeds { (result.worst_failure is none) == result.failures.is_empty() }
   claim if succeeds and result.worst_failure is some(worst) {

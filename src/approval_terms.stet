@@ -137,3 +137,12 @@ spec fn is_first_furthest_over(comparisons: [Comparison], at: Int) -> Bool {
     }
   }
 }
+
+// Whether `row` is of the same reading as `failure`, and has its verdict or a worse one.
+spec fn stands_for(row: Comparison, failure: Comparison) -> Bool {
+  row.position == failure.position and (row.verdict() == failure.verdict() or row.verdict() == :redye)
+}
+
+spec fn Findings.names(self, failure: Comparison) -> Bool {
+  any row in @failures { stands_for(row, failure) }
+}

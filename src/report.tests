@@ -2,7 +2,7 @@ import ./approval { judge }
 import ./buyer { Buyer, Requirement }
 import ./color { Lamp }
 import ./cutting { plan_cuts }
-import ./grays { both_lamps, even_roll, gray, requirement, roll_of, sample, standard_for }
+import ./grays { Shading, both_lamps, even_roll, gray, requirement, roll_of, sample, standard_for }
 import ./pieces { CutRules }
 import ./samples { band_weights, even_lamp }
 import ./standard { Standard }
@@ -78,4 +78,20 @@ test "a roll of length 0 has the header and totals of 0" {
     Total: 0 m approve, 0 m separate rooms, 0 m left over
 
     """
+}
+
+test "every report has a row for each reading that fails under any lamp" (
+  first: Shading,
+  rest: List<Shading>,
+) {
+  roll = roll_of(first.samples() + rest.flat_map(shading => shading.samples()))
+  judgement = judge(both_lamps(), roll)
+  report =
+    each(write(judgement), write_under(judgement, "daylight"), write_under(judgement, "shop"))
+
+  // A row begins with a lamp, and then the reading's position.
+  named = report.lines().filter_map(line => line.cut_text("  ").1).map(cells => cells.trim())
+  for failure in judgement.failures() {
+    expect named.any(cells => cells.starts_with("{failure.position}  "))
+  }
 }
