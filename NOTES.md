@@ -1,12 +1,12 @@
 # Notes
 
 ## Open questions about the spec
-- Should a report under one lamp say so when another lamp decided the verdict? The ticket for `--under` asks for "the report as it would be for that lamp alone", but that would approve example/roll-showroom.csv under daylight, against rule 1. So the verdict, the exit code and the cutting plan stay those of all the required lamps. That roll then shows `Verdict: redye` with no failures below it, since the ticket keeps the report's form and leaves out the other lamps' rows.
+None.
 
 ## Rules that must always hold
 1. A roll is approved only if it passes under every light that the buyer requires.
 2. Opposite errors at two edges never cancel out.
-3. Each failure names its exact reading position and lamp, and no failing reading goes unnamed. A report that's asked for under one lamp names every reading that fails under that lamp.
+3. Each failure names its exact reading position and lamp, and no failing reading goes unnamed. Every report, under one lamp or all, names every reading that fails under any required lamp.
 4. Identical readings always have zero difference.
 5. A roll that keeps within the buyer's limits is never sent for redyeing.
 6. Missing or mismatched data gets no verdict: not a missing lamp, an unread edge or a table at other wavelengths. The one exception is a lamp that has the other tables' first and last wavelengths, in a step that divides theirs.
@@ -30,7 +30,8 @@
 - A difference is rounded up to a hundredth, after anything under half a millionth is dropped as arithmetic noise. One that equals its limit passes. Limits have at most two decimals.
 - Across the roll, a failing reading is listed once for each lamp, against the reading that's least like it. If several have the same rounded difference from it, that's the first in the roll's file. One odd reading makes all that it's too far from fail against it.
 - CMC's weights for lightness, chroma and hue always come from the master, even between two readings, so their order doesn't matter.
-- The "Worst" line is the failure that's furthest over its approve limit, among those that decided the verdict. A tie goes to the one whose reading has the largest rounded difference from the master, under that failure's lamp, and then to the first listed. With `--under`, it's chosen as if that lamp were the only one, so it's shown whenever that lamp has a failure, even if another lamp decided the verdict.
+- The "Worst" line is the failure that's furthest over its approve limit, among those that decided the verdict. A tie goes to the one whose reading has the largest rounded difference from the master, under that failure's lamp, and then to the first listed.
+- A reading's verdict under a lamp is the worse of its two there: from the master, and across the roll. So under "Worse under other lamps", a reading that equals the master has a row if it's too far from an odd one, and that row leads with the good reading.
 - Failures are listed by the buyer's order of lamps, with those against the master first, and then in the order of the roll's file.
 - A reflectance is a fraction, and files state no unit. It must be from 0 to 2. That leaves room for fluorescent dyes, and refuses readings in percent, except those of a very deep black. No table may have a negative value.
 - No reading or color weight is interpolated. Wavelengths outside 400 to 700 nm count like any others.

@@ -38,24 +38,31 @@ The exit code is 0 to approve, 3 for separate rooms, 4 to redye, and 2 if there'
 
 `--under` shows the report under just one lamp:
 
-    ../tmp/main roll-showroom.csv --master master.csv --lamps lamps.csv --weights weights.csv --buyer buyer.json --under showroom
+    ../tmp/main roll-showroom.csv --master master.csv --lamps lamps.csv --weights weights.csv --buyer buyer.json --under halogen
 
-The tables have only that lamp's rows, with the same numbers as in the full report, and "Worst" is the worst of its failures:
+"Largest differences" and "Failures" have only that lamp's rows, with the same numbers as in the full report:
 
     Verdict: redye
     Worst: 0 m right against master under showroom is 1.19 redder, 1.13 yellower, 0.58 lighter
 
     Largest differences
-    lamp      from master  across roll
-    showroom         1.58         0.10
+    lamp     from master  across roll
+    halogen         1.10         0.07
 
     Failures
-    lamp      position    against  difference  limits     verdict         direction
-    showroom  0 m left    master         1.49  1.00/1.50  separate rooms  1.12 redder, 1.05 yellower, 0.55 lighter
-    showroom  0 m middle  master         1.53  1.00/1.50  redye           1.15 redder, 1.09 yellower, 0.57 lighter
-    showroom  0 m right   master         1.58  1.00/1.50  redye           1.19 redder, 1.13 yellower, 0.58 lighter
+    lamp     position    against  difference  limits     verdict         direction
+    halogen  0 m left    master         1.03  1.00/1.50  separate rooms  0.60 redder, 0.11 bluer, 0.02 darker
+    halogen  0 m middle  master         1.06  1.00/1.50  separate rooms  0.61 redder, 0.12 bluer, 0.02 darker
+    halogen  0 m right   master         1.10  1.00/1.50  separate rooms  0.64 redder, 0.12 bluer, 0.02 darker
 
-**The verdict, the exit code and any cutting plan are still by all the lamps that the buyer requires.** With `--under daylight`, this roll shows no failures and is still a redye. Leave the option out to see what fails under the other lamps.
+    Worse under other lamps
+    lamp      position    against  difference  limits     verdict  direction
+    showroom  0 m middle  master         1.53  1.00/1.50  redye    1.15 redder, 1.09 yellower, 0.57 lighter
+    showroom  0 m right   master         1.58  1.00/1.50  redye    1.19 redder, 1.13 yellower, 0.58 lighter
+
+**The verdict, the exit code and any cutting plan are still by all the lamps that the buyer requires.** "Worst" is the worst of the chosen lamp's failures, unless that lamp alone would give a better verdict. Then it's the full report's, as here.
+
+**No failing reading goes unnamed.** "Worse under other lamps" has one row for each reading that gets a worse verdict under another required lamp than under the chosen one, in the order of the roll's file. The row is chosen from that reading's own failures, as "Worst" is. With no rows, the table is left out.
 
 The lamp must be one that the buyer requires, spelled exactly as in the buyer's file. Any other name gets no report, and exit code 2.
 
@@ -137,7 +144,7 @@ pub fn print_verdict(master: Str, lamps: Str, weights: Str, buyer: Str, roll: St
 
 One `Standard` can judge many rolls. The readers are optional: `Spectrum`, `Lamp`, `Weights`, `Buyer` and `Reading` are plain records, and `Roll.new` takes a list of readings. It and `read_roll` take the roll's length as an optional second argument. `judgement.comparisons` has the differences that passed too.
 
-`report.write(judgement)` returns the report that the command prints, and `report.write_under(judgement, "showroom")` the one under that lamp. `judgement.findings_under("showroom")` has the same as data. Those two fail with `LampNotRequired` if the buyer doesn't require the lamp.
+`report.write(judgement)` returns the report that the command prints, and `report.write_under(judgement, "showroom")` the one under that lamp. `judgement.findings_under("showroom")` has the same as data, with the last table in `worse_elsewhere`. Those two fail with `LampNotRequired` if the buyer doesn't require the lamp.
 
 For a cutting plan, read the roll with its length:
 
@@ -173,7 +180,10 @@ The proofs are about the library: from the records given to `Standard.new` and `
 
 **One lamp's findings.** Proved:
 - They have the roll's own verdict. Whichever lamp is chosen, a roll is approved, fully or for separate rooms, only if it's within those limits under every required lamp.
-- They have just that lamp's comparisons and failures, unchanged and in the same order. The worst failure is chosen as above, as if there were no other lamp.
+- They have just that lamp's comparisons and failures, unchanged and in the same order.
+- The worst failure is one that decided the roll's verdict. If the chosen lamp alone gives that verdict, it's chosen as above from that lamp's failures. Otherwise it's the full report's.
+- Every reading that fails under any required lamp is named, with the worst verdict that it gets under any.
+- A reading is listed as worse under other lamps exactly when it is, and its row is chosen from its own failures as the worst failure is. That it has only one row, and that the rows are in the roll's order, is only tested.
 - A lamp can be chosen exactly when the buyer requires it.
 
 **Cutting plans.** Proved:

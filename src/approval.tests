@@ -169,7 +169,30 @@ test "one lamp's findings are those of that lamp alone, with the verdict of all 
   expect findings.verdict == judgement.verdict()
   expect findings.comparisons == alone.comparisons
   expect findings.failures == alone.failures()
-  expect findings.worst_failure == alone.worst_failure()
+
+  deciding = if alone.verdict() == judgement.verdict() { alone } else { judgement }
+  expect findings.worst_failure == deciding.worst_failure()
+}
+
+test "readings that are worse under another lamp come in the roll's order, each with its worst" {
+  // The left edge gets separate rooms under both lamps, and the middle does in the shop alone. The
+  // right edge is furthest over its limit from the master, but it's a redye for its other failure.
+  readings = roll_of([
+    sample(51.1, 51.1),
+    sample(50.0, 51.2),
+    sample(50.0, 51.9),
+    sample(50.0, 50.3),
+    sample(50.0, 50.7),
+    sample(50.0, 50.7),
+  ]).readings
+
+  judgement = judge(both_lamps(), Roll.new(readings.reversed()))
+  expect judgement.findings_under("daylight").worse_elsewhere.map(row => row.summary()) == [
+    "shop: 10 m left is -1.60 from 0 m right",
+    "shop: 0 m right is 1.60 from 10 m left",
+    "shop: 0 m middle is 1.20 from master",
+  ]
+  expect judgement.findings_under("shop").worse_elsewhere.is_empty()
 }
 
 test "a lamp that the buyer doesn't require has no findings, even if it has a table" {

@@ -89,3 +89,22 @@ proof fn the_mirror_image_lost(
 
   claim leads_with_the_further(worst, booths, readings)
 }
+
+proof fn a_reading_is_judged_by_its_own(
+  own: Judgement,
+  comparisons: [Comparison],
+  position: Position,
+  lamp: Str,
+) {
+  require own.comparisons == comparisons.filter(one => one.position == position)
+
+  claim if own.worst_hidden_by(lamp) is some(row) {
+    is_hidden(row, comparisons, lamp) and is_worst_of_its_reading(row, comparisons)
+  }
+
+  claim every one in comparisons {
+    if one.position == position and is_hidden(one, comparisons, lamp) {
+      own.worst_hidden_by(lamp) is some(row) and stands_for(row, one)
+    }
+  }
+}

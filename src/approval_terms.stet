@@ -140,9 +140,36 @@ spec fn is_first_furthest_over(comparisons: [Comparison], at: Int) -> Bool {
 
 // Whether `row` is of the same reading as `failure`, and has its verdict or a worse one.
 spec fn stands_for(row: Comparison, failure: Comparison) -> Bool {
-  row.position == failure.position and (row.verdict() == failure.verdict() or row.verdict() == :redye)
+  row.position == failure.position
+    and (row.verdict() == failure.verdict() or row.verdict() == :redye)
 }
 
 spec fn Findings.names(self, failure: Comparison) -> Bool {
-  any row in @failures { stands_for(row, failure) }
+  (any row in @failures { stands_for(row, failure) })
+    or any row in @worse_elsewhere { stands_for(row, failure) }
+}
+
+// Whether the reading of `failure` gets a better verdict than that under this lamp.
+spec fn is_hidden(failure: Comparison, comparisons: [Comparison], lamp: Str) -> Bool {
+  failure.verdict() != :approve
+    and every one in comparisons { one.lamp != lamp or not stands_for(one, failure) }
+}
+
+// Whether `row` is chosen from its reading's own comparisons as the worst failure is.
+spec fn is_worst_of_its_reading(row: Comparison, comparisons: [Comparison]) -> Bool {
+  own = comparisons.filter(one => one.position == row.position)
+  (every one in own { one.verdict() == :approve or stands_for(row, one) })
+    and any at in 0..own.size { own[at] == row and is_first_furthest_over(own, at) }
+}
+
+// Whether these are the worst failures of just the readings that look better under this lamp.
+spec fn lists_worse_elsewhere(rows: [Comparison], comparisons: [Comparison], lamp: Str) -> Bool {
+  (every row in rows {
+    is_hidden(row, comparisons, lamp) and is_worst_of_its_reading(row, comparisons)
+  })
+    and every one in comparisons {
+      if is_hidden(one, comparisons, lamp) {
+        any row in rows { stands_for(row, one) }
+      }
+    }
 }

@@ -781,10 +781,23 @@ test "a plan cuts out a flaw that the chosen lamp doesn't show" with scenarios {
         exit_code: 4,
         stdout: """
           Verdict: redye
+          Worst: 0 m left against 6 m left under showroom is 1.15 redder, 1.09 yellower, 0.57 lighter
 
           Largest differences
           lamp      from master  across roll
           daylight         0.01         0.01
+
+          Worse under other lamps
+          lamp      position     against   difference  limits  verdict  direction
+          showroom  0 m left     6 m left        1.53  0.80    redye    1.15 redder, 1.09 yellower, 0.57 lighter
+          showroom  0 m middle   6 m left        1.53  0.80    redye    1.15 redder, 1.09 yellower, 0.57 lighter
+          showroom  0 m right    6 m left        1.53  0.80    redye    1.15 redder, 1.09 yellower, 0.57 lighter
+          showroom  6 m left     0 m left        1.53  0.80    redye    1.15 greener, 1.09 bluer, 0.57 darker
+          showroom  6 m middle   0 m left        1.53  0.80    redye    1.15 greener, 1.09 bluer, 0.57 darker
+          showroom  6 m right    0 m left        1.53  0.80    redye    1.15 greener, 1.09 bluer, 0.57 darker
+          showroom  12 m left    0 m left        1.53  0.80    redye    1.15 greener, 1.09 bluer, 0.57 darker
+          showroom  12 m middle  0 m left        1.53  0.80    redye    1.15 greener, 1.09 bluer, 0.57 darker
+          showroom  12 m right   0 m left        1.53  0.80    redye    1.15 greener, 1.09 bluer, 0.57 darker
 
           Cutting plan
           from  to  meters  use        lot

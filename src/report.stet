@@ -26,6 +26,12 @@ fn write_findings(findings: Findings) -> Text {
 
   failures = findings.failures
   if not failures.is_empty() { report.add("\nFailures\n{failure_table(failures)}") }
+
+  worse = findings.worse_elsewhere
+  if not worse.is_empty() {
+    report.add("\nWorse under other lamps\n{failure_table(worse)}")
+  }
+
   report
 }
 

@@ -119,6 +119,24 @@ def decimal(hundredths):
     return f"{hundredths / 100:.2f}"
 
 
+def verdict_of_all(comparisons):
+    return max(map(verdict_of, comparisons), key=VERDICTS.get)
+
+
+def worst_of(comparisons):
+    gravest = verdict_of_all(comparisons)
+    deciding = [one for one in comparisons if verdict_of(one) == gravest]
+    return max(deciding, key=lambda one: (one.total - one.limits[0], one.from_master))
+
+
+def failure_table(title, failures):
+    lines = [[""], [title], HEADINGS] if failures else []
+    for one in failures:
+        numbers = [decimal(one.total), "/".join(map(decimal, one.limits))]
+        lines.append([one.lamp, one.position, one.against, *numbers, verdict_of(one), one.direction])
+    return lines
+
+
 def is_refused(buyer, roll, length):
     if buyer["formula"] != "cielab" and buyer["formula"]["cmc"]["chroma"] < 1:
         return True
@@ -133,14 +151,12 @@ def expected(buyer, master, roll, length, under=None, tables=LAMPS):
         return NO_VERDICT, []
 
     comparisons = list(compare(buyer, master, roll, tables))
-    failures = [one for one in comparisons if one.lamp in lamps and verdict_of(one) != "approve"]
-    verdict = max(map(verdict_of, comparisons), key=VERDICTS.get)
+    shown = [one for one in comparisons if one.lamp in lamps]
+    verdict = verdict_of_all(comparisons)
 
     lines = [["Verdict: " + verdict.replace("separate", "approve for separate")]]
-    if failures:
-        gravest = max(map(verdict_of, failures), key=VERDICTS.get)
-        deciding = [one for one in failures if verdict_of(one) == gravest]
-        worst = max(deciding, key=lambda one: (one.total - one.limits[0], one.from_master))
+    if verdict != "approve":
+        worst = worst_of(shown if verdict_of_all(shown) == verdict else comparisons)
         where = f"{worst.position} against {worst.against} under {worst.lamp}"
         lines.append([f"Worst: {where} is {worst.direction}"])
 
@@ -151,11 +167,15 @@ def expected(buyer, master, roll, length, under=None, tables=LAMPS):
         across = max(one.total for one in of_lamp if one.against != "master")
         lines.append([lamp, decimal(from_master), decimal(across)])
 
-    if failures:
-        lines += [[""], ["Failures"], HEADINGS]
-    for one in failures:
-        numbers = [decimal(one.total), "/".join(map(decimal, one.limits))]
-        lines.append([one.lamp, one.position, one.against, *numbers, verdict_of(one), one.direction])
+    worse = []
+    for meters, lane, _ in roll:
+        own = [one for one in comparisons if one.position == f"{meters:g} m {lane}"]
+        here = verdict_of_all(one for one in own if one.lamp in lamps)
+        if any(VERDICTS[verdict_of(one)] > VERDICTS[here] for one in own):
+            worse.append(worst_of(own))
+
+    lines += failure_table("Failures", [one for one in shown if verdict_of(one) != "approve"])
+    lines += failure_table("Worse under other lamps", worse)
     return VERDICTS[verdict], lines
 
 
@@ -184,7 +204,7 @@ def plan_rows(buyer, master, roll, cut, max_gap):
     @cache
     def verdict(*rows):
         readings = [one for one in roll if any(row[0] <= one[0] <= row[1] for row in rows)]
-        return max(map(verdict_of, compare(buyer, master, readings)), key=VERDICTS.get)
+        return verdict_of_all(compare(buyer, master, readings))
 
     distances = sorted({meters for meters, _, _ in roll})
     stretches = list(zip(distances, distances[1:]))
@@ -388,7 +408,7 @@ def check_plans():
 
 
 def check_one_lamp():
-    """A chosen lamp narrows the report's rows, and leaves the verdict and any plan alone."""
+    """A chosen lamp shows its own rows and what's worse elsewhere. The verdict and any plan stay."""
     rng, seen = random.Random(5), set()
     for case in range(300):
         master = dyed(rng, [0.2] * len(WAVELENGTHS), 1)
@@ -397,7 +417,7 @@ def check_one_lamp():
         length, options = max(meters for meters, _, _ in roll), ["--under", under]
 
         code, lines = expected(buyer, master, roll, length, under)
-        seen.add((code, HEADINGS in lines))
+        seen.add((code, ["Failures"] in lines))
         if rng.random() < 0.3:
             options += ["--cut", "1"]
             if code != NO_VERDICT:

@@ -30,7 +30,7 @@ expect_line 'Worst: 0 m right against master under showroom is [0-9.]* redder, .
 expect_line 'daylight  *0\.0[0-9]  *0\.0[0-9]'
 
 # This is the report under one lamp that README.md shows.
-expect_exit 4 roll-showroom.csv --under showroom
+expect_exit 4 roll-showroom.csv --under halogen
 sed -n '/^    Verdict: redye$/,/^    showroom  0 m right /p' "$example/../README.md" | cut -c 5- | diff - out
 
 # This is the plan that README.md shows.
