@@ -75,3 +75,18 @@ test "a misspelled limit isn't ignored" {
     ..,
   }
 }
+
+// Returns the refusal that a caller gets for a buyer who requires these lamps.
+fn lamps_problem(lamps: [Str]) -> Text {
+  any_miss = Tolerance { approve: 0 }
+  requirements =
+    lamps.map(lamp => Requirement { lamp, from_master: any_miss, across_roll: any_miss })
+  _ = Buyer { formula: :cielab, requirements }
+  "no problem"
+}
+
+test "a caller's own buyer with no lamps, or a lamp twice, is refused" {
+  expect lamps_problem(["D65", "A"]) == "no problem"
+  expect lamps_problem([]) == "must require at least one lamp"
+  expect lamps_problem(["D65", "A", "D65"]) == "names a lamp twice"
+}
