@@ -19,6 +19,16 @@ pub data Tolerance { approve: Limit, separate_rooms: Limit? = none }
   where approve <= (separate_rooms else approve),
     "has a separate_rooms limit below its approve limit"
 
+pub fn Tolerance.new(approve: Amount, separate_rooms: Amount? = none) -> Tolerance {
+  claim never panics
+  claim succeeds == (0 <= approve <= (separate_rooms else approve))
+  claim if succeeds {
+    result.approve == approve and result.separate_rooms == separate_rooms
+  }
+
+  Tolerance { approve, separate_rooms: separate_rooms.map(limit => Limit(limit)) }
+}
+
 pub fn Tolerance.verdict(self, total: Amount) -> Verdict {
   if total <= @approve { return :approve }
   if @separate_rooms is some(limit) and total <= limit { :separate_rooms } else { :redye }
@@ -40,6 +50,16 @@ pub data Buyer { formula: Formula, requirements: List<Requirement> }
     has_distinct_lamps(requirements), "names a lamp twice"
 
 Buyer is Json
+
+pub fn Buyer.new(formula: Formula, requirements: [Requirement]) -> Buyer {
+  claim never panics
+  claim succeeds == (requirements.size > 0 and has_distinct_lamps(requirements))
+  claim if succeeds {
+    result.formula == formula and result.requirements == requirements
+  }
+
+  Buyer { formula, requirements }
+}
 
 // An unknown field is refused, since a misspelled limit would otherwise go unnoticed.
 pub fn read_buyer(text: Str) -> Buyer { json.decode_strict<Buyer>(text) }

@@ -81,7 +81,7 @@ fn lamps_problem(lamps: [Str]) -> Text {
   any_miss = Tolerance { approve: 0 }
   requirements =
     lamps.map(lamp => Requirement { lamp, from_master: any_miss, across_roll: any_miss })
-  _ = Buyer { formula: :cielab, requirements }
+  _ = Buyer.new(:cielab, requirements)
   "no problem"
 }
 

@@ -17,6 +17,14 @@ pub type CmcWeight = Hundredths where it > 0
 // A smaller weight would give hue a wider unit than chroma, which `Scale` rules out.
 pub type ChromaWeight = Hundredths where it >= 1
 
+pub fn CmcWeights.new(lightness: Hundredths, chroma: Hundredths) -> CmcWeights {
+  claim never panics
+  claim succeeds == (lightness > 0 and chroma >= 1)
+  claim if succeeds { result.lightness == lightness and result.chroma == chroma }
+
+  CmcWeights { lightness, chroma }
+}
+
 // `total` is by the buyer's formula. The others are the signed ΔL*, Δa* and Δb*.
 pub data Difference { total: Amount, lightness: Amount, red: Amount, yellow: Amount }
 
