@@ -38,6 +38,7 @@ None.
 - Weights that aren't an observer's are named after a missing lamp, and after a wrong range or step in the master, the weights or a required lamp. They're named before a lamp that gives no white, and before any fault in the roll's file, which is read last.
 - Sums that miss 97% by under 10⁻¹² are accepted, as arithmetic noise.
 - A buyer must require at least one lamp, and may name each only once. Names must match exactly. An unknown field in the buyer's file is refused.
+- A buyer that's built by `Buyer.new` and its parts is refused in the words that its file would get, with just the field's own name in place of the whole path.
 - A required lamp must have exactly one table, and must give a white some X, Y and Z. A finer one whose shares add up to more than a float holds is refused as giving none. Other lamps in the file only have to be well formed.
 - The lamp file's first header must be labeled `lamp`. Only a later one may have another label.
 - Each of the command's options may be given only once.

@@ -142,7 +142,28 @@ pub fn print_verdict(master: Str, lamps: Str, weights: Str, buyer: Str, roll: St
 }
 ```
 
-One `Standard` can judge many rolls. The readers are optional: `Spectrum`, `Lamp`, `Weights`, `Buyer` and `Reading` are plain records, and `Roll.new` takes a list of readings. It and `read_roll` take the roll's length as an optional second argument. `judgement.comparisons` has the differences that passed too.
+One `Standard` can judge many rolls. The readers are optional: `Spectrum`, `Lamp`, `Weights` and `Reading` are plain records, and `Roll.new` takes a list of readings. It and `read_roll` take the roll's length as an optional second argument. `judgement.comparisons` has the differences that passed too.
+
+To build a buyer from your own data, use `Buyer.new`, `Tolerance.new` and `CmcWeights.new`:
+
+```stet
+import ./buyer { Buyer, Requirement, Tolerance }
+import ./difference { Amount, CmcWeights }
+
+pub fn buyer_for(lamps: [Str], approve: Amount, separate_rooms: Amount) -> Buyer {
+  from_master = Tolerance.new(approve, separate_rooms)
+  across_roll = Tolerance.new(approve)
+  requirements = lamps.map(lamp => Requirement { lamp, from_master, across_roll })
+  Buyer.new(:cmc(CmcWeights.new(2, 1)), requirements)
+}
+
+pub fn print_refusal() {
+  // This prints "names a lamp twice".
+  _ = buyer_for(["daylight", "daylight"], 0.8, 1.2) catch e { Console.print("{e}") }
+}
+```
+
+They fail with the refusals that a buyer's file gets: for no lamps, a lamp twice, a negative limit, a limit for separate rooms below the one to approve, or a weight that's too small. An `Amount` can't have more than two decimals, and `Amount.read` returns none for a text that does. A record literal such as `Buyer { … }` panics on those faults, so keep it for constants.
 
 `report.write(judgement)` returns the report that the command prints, and `report.write_under(judgement, "showroom")` the one under that lamp. `judgement.findings_under("showroom")` has the same as data, with the last table in `worse_elsewhere`. Those two fail with `LampNotRequired` if the buyer doesn't require the lamp.
 
@@ -159,7 +180,7 @@ pub fn print_plan(standard: Standard, roll: Str) {
 }
 ```
 
-The library refuses what the command does. `Standard.new` and `judge` fail on too little of the spectrum, `Standard.new` on weights that aren't an observer's, and `Roll.new` on a roll that doesn't fit its length. A chroma weight below 1 isn't a `ChromaWeight`, so no `Buyer` can hold one: `ChromaWeight.of` returns none for it. Likewise `CutRules` can't hold a `cut` or a `max_gap` that isn't above 0. `plan_cuts` fails on a roll with no length, and on any that `judge` refuses.
+The library refuses what the command does. `Standard.new` and `judge` fail on too little of the spectrum, `Standard.new` on weights that aren't an observer's, and `Roll.new` on a roll that doesn't fit its length. `CutRules` can't hold a `cut` or a `max_gap` that isn't above 0: `PositiveMeters.of` returns none for one. `plan_cuts` fails on a roll with no length, and on any that `judge` refuses.
 
 Time grows with the square of the number of readings. Under three lamps, 3,000 took a quarter of a second and 30,000 took 24 seconds. With a cutting plan, they took 0.6 and 51 seconds.
 
@@ -211,6 +232,7 @@ The proofs are about the library: from the records given to `Standard.new` and `
 - No verdict rests on weights unless z peaks before y, and y before x, and no others are refused for their peaks. The rule on their sums is only tested.
 - A lamp is shared only if it has the master's first and last wavelengths, and a finer step that divides the master's. Any other is used as it's given. That every such lamp is accepted is only tested.
 - A CSV header is accepted only if its wavelengths are evenly spaced, and a buyer only if it names no lamp twice.
+- `Buyer.new`, `Tolerance.new` and `CmcWeights.new` never panic. They return the terms that they're given, and refuse just the faults listed under "The library". That their words are those that a file gets is only tested.
 
 **Panics.** `Standard.new` and `judge` are proved never to panic, except at two range checks that the prover can't follow. Those are checked at run time, and no test has reached either, even with extreme tables:
 - In both, that CIELAB's cube root of a sample's X, Y or Z is from 0.13 to 1.3.

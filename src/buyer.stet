@@ -14,19 +14,37 @@ pub type Grade = Verdict where it != :redye
 
 pub type Limit = Amount where it >= 0
 
+// The words are those that a buyer's file gets for the same fault.
+pub table BuyerError      | message: Str {
+  negative_approve        | `"approve": must be at least 0`
+  negative_separate_rooms | `"separate_rooms": must be at least 0`
+  limits_out_of_order     | "has a separate_rooms limit below its approve limit"
+  no_lamps                | "must require at least one lamp"
+  lamp_twice              | "names a lamp twice"
+}
+
+pub BuyerError is Shown {
+  fn text(self) -> Text { @message }
+}
+
 // The largest difference that still gets each verdict.
 pub data Tolerance { approve: Limit, separate_rooms: Limit? = none }
   where approve <= (separate_rooms else approve),
     "has a separate_rooms limit below its approve limit"
 
-pub fn Tolerance.new(approve: Amount, separate_rooms: Amount? = none) -> Tolerance {
+pub fn Tolerance.new(approve: Amount, separate_rooms: Amount? = none) -> Tolerance
+    fails BuyerError {
   claim never panics
   claim succeeds == (0 <= approve <= (separate_rooms else approve))
   claim if succeeds {
     result.approve == approve and result.separate_rooms == separate_rooms
   }
 
-  Tolerance { approve, separate_rooms: separate_rooms.map(limit => Limit(limit)) }
+  if approve < 0 { fail :negative_approve }
+  wider = separate_rooms else return Tolerance { approve }
+  if wider < 0 { fail :negative_separate_rooms }
+  if wider < approve { fail :limits_out_of_order }
+  Tolerance { approve, separate_rooms: Limit(wider) }
 }
 
 pub fn Tolerance.verdict(self, total: Amount) -> Verdict {
@@ -51,13 +69,15 @@ pub data Buyer { formula: Formula, requirements: List<Requirement> }
 
 Buyer is Json
 
-pub fn Buyer.new(formula: Formula, requirements: [Requirement]) -> Buyer {
+pub fn Buyer.new(formula: Formula, requirements: [Requirement]) -> Buyer fails BuyerError {
   claim never panics
   claim succeeds == (requirements.size > 0 and has_distinct_lamps(requirements))
   claim if succeeds {
     result.formula == formula and result.requirements == requirements
   }
 
+  if requirements.is_empty() { fail :no_lamps }
+  if not has_distinct_lamps(requirements) { fail :lamp_twice }
   Buyer { formula, requirements }
 }
 

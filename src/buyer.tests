@@ -1,3 +1,5 @@
+import ./difference { CmcWeights, Hundredths }
+
 test "a difference that equals a limit is within it" {
   tolerance = Tolerance { approve: 0.8, separate_rooms: 1.5 }
   expect tolerance.verdict(0.80) == :approve
@@ -81,7 +83,7 @@ fn lamps_problem(lamps: [Str]) -> Text {
   any_miss = Tolerance { approve: 0 }
   requirements =
     lamps.map(lamp => Requirement { lamp, from_master: any_miss, across_roll: any_miss })
-  _ = Buyer.new(:cielab, requirements)
+  _ = Buyer.new(:cielab, requirements) catch e { return "{e}" }
   "no problem"
 }
 
@@ -89,4 +91,34 @@ test "a caller's own buyer with no lamps, or a lamp twice, is refused" {
   expect lamps_problem(["D65", "A"]) == "no problem"
   expect lamps_problem([]) == "must require at least one lamp"
   expect lamps_problem(["D65", "A", "D65"]) == "names a lamp twice"
+}
+
+test "a caller's own terms get the buyer or the refusal that a file of them gets" {
+  lightness = each(Hundredths(0), Hundredths(0.01))
+  chroma = each(Hundredths(0.99), Hundredths(1))
+  approve = each(Amount(-0.01), Amount(0), Amount(0.5))
+  wider: Amount? = each(none, some(Amount(-0.01)), some(Amount(0.49)), some(Amount(0.5)))
+  lamps = each("", "A", "A a", "A a A").words().list()
+
+  second = if wider is some(limit) { `,"separate_rooms":` + limit.text() } else { "" }
+  limits = "\{\"approve\":{approve}{second}}"
+  rows =
+    lamps.map(lamp => "\{\"lamp\":\"{lamp}\",\"from_master\":{limits},\"across_roll\":{limits}}")
+  file = buyer_text(rows.join(","))
+    .replace(`"lightness":2,"chroma":1`, "\"lightness\":{lightness},\"chroma\":{chroma}")
+
+  buyer = Buyer.new(
+    :cmc(CmcWeights.new(lightness, chroma)),
+    lamps.map(lamp => {
+      tolerance = Tolerance.new(approve, wider)
+      Requirement { lamp, from_master: tolerance, across_roll: tolerance }
+    }),
+  ) catch e {
+    // A file's refusal begins with the whole path to the field.
+    message: Text = "{e}"
+    expect problem(file).ends_with(message.trim_prefix(`"`))
+    return
+  }
+
+  expect buyer == read_buyer(file)
 }

@@ -17,11 +17,24 @@ pub type CmcWeight = Hundredths where it > 0
 // A smaller weight would give hue a wider unit than chroma, which `Scale` rules out.
 pub type ChromaWeight = Hundredths where it >= 1
 
-pub fn CmcWeights.new(lightness: Hundredths, chroma: Hundredths) -> CmcWeights {
+// The words are those that a buyer's file gets for the same fault.
+pub table CmcWeightError | message: Str {
+  low_lightness          | `"lightness": must be more than 0`
+  low_chroma             | `"chroma": must be at least 1`
+}
+
+pub CmcWeightError is Shown {
+  fn text(self) -> Text { @message }
+}
+
+pub fn CmcWeights.new(lightness: Hundredths, chroma: Hundredths) -> CmcWeights
+    fails CmcWeightError {
   claim never panics
   claim succeeds == (lightness > 0 and chroma >= 1)
   claim if succeeds { result.lightness == lightness and result.chroma == chroma }
 
+  if lightness <= 0 { fail :low_lightness }
+  if chroma < 1 { fail :low_chroma }
   CmcWeights { lightness, chroma }
 }
 
