@@ -177,10 +177,6 @@ fn Judgement.worse_elsewhere(self, lamp: Str) -> List<Comparison> {
   by_reading = @comparisons.group_by(comparison => comparison.position)
   var rows = List<Comparison>()
   for position, comparisons in by_reading {
-    invariant every row in rows {
-      is_hidden(row, @comparisons, lamp) and is_worst_of_its_reading(row, @comparisons)
-    }
-
     invariant every one in @comparisons {
       if is_hidden(one, @comparisons, lamp) and not _rest.has(one.position) {
         any row in rows { stands_for(row, one) }

@@ -126,13 +126,12 @@ pub proof fn the_worst_failure_leads_with_the_odd_reading(
   }
 
   if judge(standard, roll) returns judgement {
+    the_worst_wins_its_ties(judgement, lamp)
     if judgement.worst_failure() is some(worst) {
-      the_worst_wins_its_ties(judgement, lamp)
       the_mirror_image_lost(worst, judgement.comparisons, booths, readings)
     }
 
     if judgement.findings_under(lamp) returns shown and shown.worst_failure is some(worst) {
-      the_worst_wins_its_ties(judgement, lamp)
       the_mirror_image_lost(worst, judgement.comparisons, booths, readings)
     }
   }
