@@ -1,5 +1,7 @@
 # Reviews
 
+Each review describes the program as it was then. The owner has since decided gaps 5 and 7 to 10, and README.md says what holds now.
+
 ## 2027-01-09, at 8a45e26: no bug found
 
 ### What I tried
