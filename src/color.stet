@@ -1,7 +1,6 @@
 // Works out the color that a sample shows under a lamp, in CIELAB.
 part color_terms
 
-import arrays
 import ./spectrum { Level, Reflectance, Spectrum }
 
 // A lamp's power at each wavelength, on any scale.
@@ -38,8 +37,8 @@ pub fn Weights.check_observer(self) fails ObserverError {
   // The sums are in units of the highest peak, so that weights on any scale have one. The slack
   // keeps floating-point noise from refusing an exact 97%.
   highest = max(@x.values[x], max(@y.values[y], @z.values[z]))
-  [a, b, c] = arrays.map([@x, @y, @z], row => row.values.sum(value => value / highest))
-  if min(a, min(b, c)) < (0.97 - 1e-12) * max(a, max(b, c)) { fail :uneven_sums }
+  sums = [@x, @y, @z].map(row => row.values.sum(value => value / highest))
+  if sums.any(one => sums.any(other => one < (0.97 - 1e-12) * other)) { fail :uneven_sums }
 }
 
 fn peak_column(row: Spectrum) -> Int? {
