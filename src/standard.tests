@@ -267,3 +267,30 @@ test "a wrong range or step is named before weights that aren't an observer's" {
   expect weights_outcome(Weights { x: row, y: row, z: row }, Lamp { name: "shop", power })
     == message
 }
+
+test "the lamps' faults are named in the buyer's order, and the weights before a missing white" {
+  lamps = [
+    even_lamp(),
+    Lamp { name: "dark", power: bands(0.0, 0.0, 0.0) },
+    Lamp { name: "shifted", power: Spectrum { ..even_lamp().power, first: 390 } },
+  ]
+  good = band_weights()
+  swapped = Weights { ..good, x: good.z, z: good.x }
+  (required, weights, first, words) = each(
+    ("even lost", swapped, 400, "lamp lost, which has no table"),
+    ("lost dark", swapped, 400, "lamp lost, which has no table"),
+    ("shifted lost", swapped, 400, "lamp shifted and the color weights"),
+    ("shifted", swapped, 380, "lamp shifted and the color weights"),
+    ("even lost", swapped, 390, "the master and the lamps"),
+    ("dark lost", swapped, 400, "observer"),
+    ("dark", swapped, 390, "observer"),
+    ("dark lost", good, 400, "under lamp dark"),
+    ("even dark shifted", good, 400, "under lamp dark"),
+    ("dark", good, 390, "under lamp dark"),
+  )
+
+  buyer = buyer_requiring(required.words().list())
+  var answer = "accepted"
+  _ = Standard.new(Spectrum { ..gray(), first }, lamps, weights, buyer) catch e { answer = "{e}" }
+  expect answer.contains(words)
+}
