@@ -33,7 +33,8 @@ pub type Standard { pub readonly master: Reflectance, pub readonly booths: List<
   claim every booth in @booths { @master.has_wavelengths_of(booth.light.lamp.power) }
   claim every booth in @booths { identical(booth.master, booth.light.cielab(@master)) }
 
-// Lamps that the buyer doesn't require are ignored.
+// Lamps that the buyer doesn't require are ignored. Of several faults, the one that's named is the
+// first in the numbered order below.
 pub fn Standard.new(master: Reflectance, lamps: [Lamp], weights: Weights, buyer: Buyer) -> Standard
     fails StandardError | LampError | CoverageError | ObserverError {
   claim never panics except [color.response_out_of_range, difference.cosine_out_of_range]
@@ -74,13 +75,15 @@ pub fn Standard.new(master: Reflectance, lamps: [Lamp], weights: Weights, buyer:
   // No verdict rests on weights whose rows were swapped, or pasted over each other.
   claim if succeeds { weights.peak_in_order() }
 
-  // A short table is named as that, before it can be refused as one that doesn't match the others.
+  // 1. A short table is named as that, and not as one that doesn't match the others.
   master.check_coverage("the master")
   weights.x.check_coverage("the color weights")
   weights.y.check_coverage("the color weights")
   weights.z.check_coverage("the color weights")
 
-  var booths = List<Booth>()
+  // 2. Each required lamp has one table, which covers visible light, and has the wavelengths of the
+  // weights and then of the master. A lamp with no white ends this step, and is refused in step 4.
+  var booths = List<Booth>(), lamp_without_white: Text? = none
   for at, requirement in buyer.requirements {
     invariant every done in buyer.requirements[..at] {
       has_usable_lamp(lamps, done.lamp, weights, master)
@@ -89,8 +92,8 @@ pub fn Standard.new(master: Reflectance, lamps: [Lamp], weights: Weights, buyer:
     lamp = find_lamp(lamps, requirement.lamp)
     lamp.power.check_coverage("each required lamp")
     light = Light.new(fit_lamp(lamp, weights, master), weights) catch :no_white(name) {
-      weights.check_observer()  // The lamp isn't to blame for a row of zeros.
-      fail LampError.no_white(name)
+      lamp_without_white = name
+      break
     }
 
     if not master.has_wavelengths_of(light.lamp.power) { fail StandardError.master_wavelengths }
@@ -99,8 +102,11 @@ pub fn Standard.new(master: Reflectance, lamps: [Lamp], weights: Weights, buyer:
     booths.push(Booth { requirement, light, master: seen, scale: Scale.new(buyer.formula, seen) })
   }
 
-  // This comes last, so that a wrong range or step is named first.
+  // 3. The weights are an observer's.
   weights.check_observer()
+
+  // 4. Each lamp gives a white. None does if a row of weights is all zeros, so step 3 comes first.
+  if lamp_without_white is some(name) { fail LampError.no_white(name) }
 
   Standard { master, booths }
 }
@@ -121,14 +127,21 @@ fn find_lamp(lamps: [Lamp], name: Str) -> Lamp fails StandardError {
   lamps.first_where(lamp => lamp.name == name) else fail :no_lamp(name)
 }
 
-// Moves a lamp in finer steps onto the other tables' wavelengths. If those tables disagree, or the
-// lamp doesn't fit them, it's left as it is, so that a refusal names tables that really differ.
+// Returns the lamp at the weights' wavelengths, or fails. One in finer steps is shared onto them,
+// but only if the master has them too, so that a refusal names tables that really differ.
 fn fit_lamp(lamp: Lamp, weights: Weights, master: Reflectance) -> Lamp fails LampError {
   claim never panics
-  claim if succeeds { result.name == lamp.name }
-  claim if not lamp.power.subdivides(master) { succeeds and identical(result, lamp) }
+  claim if succeeds {
+    result.name == lamp.name and result.power.has_wavelengths_of(weights.x)
+  }
 
-  if not (lamp.power.subdivides(master) and master.has_wavelengths_of(weights.x)) { return lamp }
+  claim if lamp.power.has_wavelengths_of(weights.x) { succeeds and identical(result, lamp) }
+  claim if succeeds and not lamp.power.subdivides(master) { identical(result, lamp) }
+
+  if lamp.power.has_wavelengths_of(weights.x) { return lamp }
+  can_be_shared = lamp.power.subdivides(master) and master.has_wavelengths_of(weights.x)
+  if not can_be_shared { fail :other_wavelengths(lamp.name) }
+
   power = lamp.power.shared_onto(master) else fail :no_white(lamp.name)
   Lamp { name: lamp.name, power }
 }
