@@ -27,19 +27,13 @@ pub fn Comparison.verdict(self) -> Verdict { @tolerance.verdict(@difference.tota
 // reading against the one that's least like it.
 pub type Judgement { pub readonly comparisons: List<Comparison> }
 
-// The worst comparison decides. Nothing is averaged, so no error can make up for another.
 pub fn Judgement.verdict(self) -> Verdict {
   claim (result == :approve)
     == every one in @comparisons { one.difference.total <= one.tolerance.approve }
   claim (result != :redye)
     == every one in @comparisons { one.difference.total <= widest(one.tolerance) }
 
-  if @comparisons.any(comparison => comparison.verdict() == :redye) { return :redye }
-  if @comparisons.all(comparison => comparison.verdict() == :approve) {
-    :approve
-  } else {
-    :separate_rooms
-  }
+  joint_verdict(@comparisons)
 }
 
 // Returns the comparisons that keep the roll from a full approval.
@@ -47,12 +41,10 @@ pub fn Judgement.failures(self) -> List<Comparison> {
   claim result == @comparisons.filter(one => one.difference.total > one.tolerance.approve)
   claim result.is_empty() == (@verdict() == :approve)
 
-  @comparisons.filter(comparison => comparison.verdict() != :approve)
+  failures_among(@comparisons)
 }
 
-// Returns the failure that decided the verdict. Of several, it's the one that's furthest over its
-// limit for approval. Two readings fail against each other by the same amount, so a tie goes to the
-// reading that's furthest from the master, and then to the first.
+// Returns the failure that decided the verdict.
 pub fn Judgement.worst_failure(self) -> Comparison? {
   claim never panics
   claim (result is none) == (@verdict() == :approve)
@@ -63,8 +55,36 @@ pub fn Judgement.worst_failure(self) -> Comparison? {
     }
   }
 
-  verdict = @verdict()
-  deciding = @failures().filter(failure => failure.verdict() == verdict)
+  worst_among(@comparisons)
+}
+
+// The worst comparison decides. Nothing is averaged, so no error can make up for another.
+fn joint_verdict(comparisons: [Comparison]) -> Verdict {
+  if comparisons.any(comparison => comparison.verdict() == :redye) { return :redye }
+  if comparisons.all(comparison => comparison.verdict() == :approve) {
+    :approve
+  } else {
+    :separate_rooms
+  }
+}
+
+fn failures_among(comparisons: [Comparison]) -> List<Comparison> {
+  comparisons.filter(comparison => comparison.verdict() != :approve)
+}
+
+// Of the failures that decide these comparisons' verdict, returns the one that's furthest over its
+// limit for approval. Two readings fail against each other by the same amount, so a tie goes to the
+// reading that's furthest from the master, and then to the first.
+fn worst_among(comparisons: [Comparison]) -> Comparison? {
+  claim (result is none) == (joint_verdict(comparisons) == :approve)
+  claim if result is some(worst) {
+    worst.verdict() == joint_verdict(comparisons) and any at in 0..comparisons.size {
+      comparisons[at] == worst and is_first_furthest_over(comparisons, at)
+    }
+  }
+
+  verdict = joint_verdict(comparisons)
+  deciding = failures_among(comparisons).filter(failure => failure.verdict() == verdict)
   deciding.max_by(one => (one.difference.total - one.tolerance.approve, one.from_master))
 }
 

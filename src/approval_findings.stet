@@ -72,35 +72,38 @@ pub fn Judgement.findings_under(self, lamp: Str) -> Findings fails LampNotRequir
 
   proof failures_and_a_lamp_can_be_picked_in_either_order(@comparisons, lamp)
 
-  alone = @under(lamp)
-  if alone.comparisons.is_empty() { fail LampNotRequired { lamp } }
+  of_lamp = under(@comparisons, lamp)
+  if of_lamp.is_empty() { fail LampNotRequired { lamp } }
   prove every failure in @failures() {
     is_hidden(failure, @comparisons, lamp)
-      or any row in alone.failures() { stands_for(row, failure) }
+      or any row in failures_among(of_lamp) { stands_for(row, failure) }
   }
 
   Findings {
     verdict: @verdict(),
-    comparisons: alone.comparisons,
-    failures: alone.failures(),
-    worst_failure: @worst_hidden_by(lamp) else alone.worst_failure(),
+    comparisons: of_lamp,
+    failures: failures_among(of_lamp),
+    worst_failure: worst_hidden_by(@comparisons, lamp) else worst_among(of_lamp),
     worse_elsewhere: @worse_elsewhere(lamp),
   }
 }
 
-fn Judgement.under(self, lamp: Str) -> Judgement {
-  Judgement { comparisons: @comparisons.filter(comparison => comparison.lamp == lamp) }
+fn under(comparisons: [Comparison], lamp: Str) -> List<Comparison> {
+  comparisons.filter(comparison => comparison.lamp == lamp)
 }
 
-// Returns the worst failure, if this lamp alone would give a better verdict.
-fn Judgement.worst_hidden_by(self, lamp: Str) -> Comparison? {
-  claim never panics
-  claim result is none or result == @worst_failure()
-  claim (result is none)
-    == (@verdict() == :approve
-      or any one in @comparisons { one.lamp == lamp and one.verdict() == @verdict() })
+// Returns the worst of these, if those under this lamp would get a better verdict alone.
+fn worst_hidden_by(comparisons: [Comparison], lamp: Str) -> Comparison? {
+  spec verdict = joint_verdict(comparisons)
 
-  if @under(lamp).verdict() == @verdict() { none } else { @worst_failure() }
+  claim never panics
+  claim result is none or result == worst_among(comparisons)
+  claim (result is none)
+    == (verdict == :approve
+      or any one in comparisons { one.lamp == lamp and one.verdict() == verdict })
+
+  if joint_verdict(under(comparisons, lamp)) == joint_verdict(comparisons) { return none }
+  worst_among(comparisons)
 }
 
 // Judges each reading by its own comparisons.
@@ -110,16 +113,15 @@ fn Judgement.worse_elsewhere(self, lamp: Str) -> List<Comparison> {
 
   by_reading = @comparisons.group_by(comparison => comparison.position)
   var rows = List<Comparison>()
-  for position, comparisons in by_reading {
+  for position, own in by_reading {
     invariant every one in @comparisons {
       if is_hidden(one, @comparisons, lamp) and not _rest.has(one.position) {
         any row in rows { stands_for(row, one) }
       }
     }
 
-    own = Judgement { comparisons }
     proof a_reading_is_judged_by_its_own(own, @comparisons, position, lamp)
-    if own.worst_hidden_by(lamp) is some(row) { rows.push(row) }
+    if worst_hidden_by(own, lamp) is some(row) { rows.push(row) }
   }
 
   rows

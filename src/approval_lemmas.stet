@@ -91,20 +91,20 @@ proof fn the_mirror_image_lost(
 }
 
 proof fn a_reading_is_judged_by_its_own(
-  own: Judgement,
+  own: [Comparison],
   comparisons: [Comparison],
   position: Position,
   lamp: Str,
 ) {
-  require own.comparisons == comparisons.filter(one => one.position == position)
+  require own == comparisons.filter(one => one.position == position)
 
-  claim if own.worst_hidden_by(lamp) is some(row) {
+  claim if worst_hidden_by(own, lamp) is some(row) {
     is_hidden(row, comparisons, lamp) and is_worst_of_its_reading(row, comparisons)
   }
 
   claim every one in comparisons {
     if one.position == position and is_hidden(one, comparisons, lamp) {
-      own.worst_hidden_by(lamp) is some(row) and stands_for(row, one)
+      worst_hidden_by(own, lamp) is some(row) and stands_for(row, one)
     }
   }
 }
