@@ -18,7 +18,8 @@ pub data Comparison {
   reference: Reference,
   difference: Difference,
   tolerance: Tolerance,
-  from_master: Amount,  // How far the reading at `position` is from the master under this lamp.
+  // How far the reading at `position` is from the master under this lamp.
+  distance_from_master: Amount,
 }
 
 pub fn Comparison.verdict(self) -> Verdict { @tolerance.verdict(@difference.total) }
@@ -51,7 +52,7 @@ pub fn Judgement.worst_failure(self) -> Comparison? {
   claim if result is some(worst) { @comparisons.has(worst) and worst.verdict() == @verdict() }
   claim if result is some(worst) {
     any at in 0..@comparisons.size {
-      @comparisons[at] == worst and is_first_furthest_over(@comparisons, at)
+      @comparisons[at] == worst and is_first_that_none_outranks(@comparisons, at)
     }
   }
 
@@ -79,13 +80,13 @@ fn worst_among(comparisons: [Comparison]) -> Comparison? {
   claim (result is none) == (joint_verdict(comparisons) == :approve)
   claim if result is some(worst) {
     worst.verdict() == joint_verdict(comparisons) and any at in 0..comparisons.size {
-      comparisons[at] == worst and is_first_furthest_over(comparisons, at)
+      comparisons[at] == worst and is_first_that_none_outranks(comparisons, at)
     }
   }
 
   verdict = joint_verdict(comparisons)
   deciding = failures_among(comparisons).filter(failure => failure.verdict() == verdict)
-  deciding.max_by(one => (one.difference.total - one.tolerance.approve, one.from_master))
+  deciding.max_by(one => (one.difference.total - one.tolerance.approve, one.distance_from_master))
 }
 
 pub data OtherWavelengths { position: Position }
@@ -210,7 +211,7 @@ fn compare_with_master(booth: Booth, readings: [Reading]) -> List<Comparison> {
       reference: :master,
       difference,
       tolerance: booth.requirement.from_master,
-      from_master: difference.total,
+      distance_from_master: difference.total,
     }
   })
 }
@@ -240,7 +241,7 @@ fn compare_across(booth: Booth, readings: [Reading]) -> List<Comparison> {
       reference: :reading(readings[farthest].position),
       difference: booth.scale.difference(colors[farthest], colors[i]),
       tolerance: booth.requirement.across_roll,
-      from_master: booth.scale.distance(booth.master, colors[i]),
+      distance_from_master: booth.scale.distance(booth.master, colors[i]),
     }
   })
 }

@@ -213,12 +213,12 @@ test "the worst failure never leads with the reading that's nearer the master" (
     judgement.findings_under("shop"),
   )
   if findings.worst_failure is some(worst) and worst.reference is :reading(other) {
-    expect judgement.from_master(worst.lamp, worst.position)
-      >= judgement.from_master(worst.lamp, other)
+    expect judgement.distance_from_master(worst.lamp, worst.position)
+      >= judgement.distance_from_master(worst.lamp, other)
   }
 }
 
-fn Judgement.from_master(self, lamp: Str, position: Position) -> Amount {
+fn Judgement.distance_from_master(self, lamp: Str, position: Position) -> Amount {
   found = @comparisons.first_where(one => {
     one.lamp == lamp and one.position == position and one.reference is :master
   })

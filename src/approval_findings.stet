@@ -59,7 +59,7 @@ pub fn Judgement.findings_under(self, lamp: Str) -> Findings fails LampNotRequir
   claim if succeeds and result.worst_failure is some(worst) {
     if any one in result.comparisons { one.verdict() == @verdict() } {
       result.failures.has(worst) and any at in 0..result.comparisons.size {
-        result.comparisons[at] == worst and is_first_furthest_over(result.comparisons, at)
+        result.comparisons[at] == worst and is_first_that_none_outranks(result.comparisons, at)
       }
     } else {
       @worst_failure() == worst

@@ -63,7 +63,7 @@ spec fn wins_its_ties(worst: Comparison, comparisons: [Comparison]) -> Bool {
     if other.lamp == worst.lamp
         and other.tolerance == worst.tolerance
         and other.difference.total >= worst.difference.total {
-      other.from_master <= worst.from_master
+      other.distance_from_master <= worst.distance_from_master
     }
   }
 }

@@ -29,11 +29,16 @@ pub spec fn is_within(
   }
 }
 
-// Whether this compares `one` with the master under the booth's lamp.
-spec fn is_with_master(comparison: Comparison, booth: Booth, one: Reading) -> Bool {
+// Whether this compares `one` with anything under the booth's lamp.
+spec fn is_of_reading(comparison: Comparison, booth: Booth, one: Reading) -> Bool {
   comparison.lamp == booth.requirement.lamp
     and comparison.position == one.position
-    and comparison.from_master == off_master(booth, one)
+    and comparison.distance_from_master == off_master(booth, one)
+}
+
+// Whether this compares `one` with the master under the booth's lamp.
+spec fn is_with_master(comparison: Comparison, booth: Booth, one: Reading) -> Bool {
+  is_of_reading(comparison, booth, one)
     and comparison.reference is :master
     and comparison.tolerance == booth.requirement.from_master
     and comparison.difference == booth.scale.difference(booth.master, color_in(booth, one))
@@ -42,9 +47,7 @@ spec fn is_with_master(comparison: Comparison, booth: Booth, one: Reading) -> Bo
 
 // Whether this compares `one` with `other` under the booth's lamp.
 spec fn is_between(comparison: Comparison, booth: Booth, one: Reading, other: Reading) -> Bool {
-  comparison.lamp == booth.requirement.lamp
-    and comparison.position == one.position
-    and comparison.from_master == off_master(booth, one)
+  is_of_reading(comparison, booth, one)
     and comparison.reference == :reading(other.position)
     and comparison.tolerance == booth.requirement.across_roll
     and comparison.difference
@@ -72,9 +75,7 @@ spec fn is_worst_across(
   one: Reading,
   readings: [Reading],
 ) -> Bool {
-  comparison.lamp == booth.requirement.lamp
-    and comparison.position == one.position
-    and comparison.from_master == off_master(booth, one)
+  is_of_reading(comparison, booth, one)
     and comparison.reference is :reading(_)
     and comparison.tolerance == booth.requirement.across_roll
     and every other in readings { apart(booth, one, other) <= comparison.difference.total }
@@ -126,11 +127,11 @@ spec fn excess(comparison: Comparison) -> Int {
 // master.
 spec fn outranks(one: Comparison, other: Comparison) -> Bool {
   excess(one) > excess(other)
-    or (excess(one) == excess(other) and one.from_master > other.from_master)
+    or (excess(one) == excess(other) and one.distance_from_master > other.distance_from_master)
 }
 
 // Whether, of those that share its verdict, the one at `at` is the first that none outranks.
-spec fn is_first_furthest_over(comparisons: [Comparison], at: Int) -> Bool {
+spec fn is_first_that_none_outranks(comparisons: [Comparison], at: Int) -> Bool {
   0 <= at < comparisons.size and every i, other in comparisons {
     if other.verdict() == comparisons[at].verdict() {
       not outranks(other, comparisons[at]) and (i >= at or outranks(comparisons[at], other))
@@ -159,7 +160,7 @@ spec fn is_hidden(failure: Comparison, comparisons: [Comparison], lamp: Str) -> 
 spec fn is_worst_of_its_reading(row: Comparison, comparisons: [Comparison]) -> Bool {
   own = comparisons.filter(one => one.position == row.position)
   (every one in own { one.verdict() == :approve or stands_for(row, one) })
-    and any at in 0..own.size { own[at] == row and is_first_furthest_over(own, at) }
+    and any at in 0..own.size { own[at] == row and is_first_that_none_outranks(own, at) }
 }
 
 // Whether these are the worst failures of just the readings that look better under this lamp.
