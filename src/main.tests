@@ -1,5 +1,6 @@
 // These tests run the real main on a simulated machine.
 import server/scenarios { CommandResult, read_file, run_command, start_command, write_file }
+import ./roll { Lane }
 
 const arguments = "roll --master master --lamps lamps --weights weights --buyer buyer"
 
@@ -11,23 +12,40 @@ const buyer_terms = """
   }]}
   """
 
-// Returns 36 wavelengths, 10 nm apart.
-fn wavelengths(first: Int = 400) -> Text { List.filled_by(36, i => "{first + 10 * i}").join(",") }
+// Returns `count` wavelengths, 10 nm apart.
+fn wavelengths(count: Size, first: Int = 400) -> Text {
+  List.filled_by(count, i => "{first + 10 * i}").join(",")
+}
 
-// Spreads each of three values across a third of those wavelengths.
-fn bands(values: Str) -> Text {
+// Spreads each of three values across a third of 36 wavelengths.
+fn thirds(values: Str) -> Text {
   values.split(',').map(value => List.filled(12, Text(value)).join(",")).join(",")
 }
 
 // Returns a file with a row for each label and its three values.
 fn sheet(heading: Str, rows: [(Str, Str)], first: Int = 400) -> Text {
-  lines = rows.map(((label, values)) => "{label},{bands(values)}\n")
-  "{heading},{wavelengths(first)}\n" + lines.join("")
+  lines = rows.map(((label, values)) => "{label},{thirds(values)}\n")
+  "{heading},{wavelengths(36, first)}\n" + lines.join("")
 }
 
-// Returns a roll that has the same reflectance in every lane.
-fn even_roll(values: Str, first: Int = 400) -> Text {
-  sheet("meters,lane", [("0,left", values), ("0,middle", values), ("0,right", values)], first)
+// The values that are read in the left, middle and right lanes at one distance.
+data Across { meters: Text, lanes: List<Text> }
+
+fn across(meters: Str, left: Str, middle: Str, right: Str) -> Across {
+  Across { meters, lanes: [left, middle, right] }
+}
+
+fn evenly(meters: Str, values: Str) -> Across { across(meters, values, values, values) }
+
+// Returns a roll's file, with as many wavelengths as its first reading has values.
+fn roll_file(distances: [Across], first: Int = 400) -> Text {
+  count = distances[0].lanes[0].split(',').count()
+  var text = "meters,lane,{wavelengths(count, first)}\n"
+  for at in distances {
+    for i, lane in ["left", "middle", "right"] { text.add("{at.meters},{lane},{at.lanes[i]}\n") }
+  }
+
+  text
 }
 
 fn with_tool(scene: fn()) {
@@ -36,7 +54,7 @@ fn with_tool(scene: fn()) {
     write_file("lamps", sheet("lamp", [("shop", "1,2,3")]))
     write_file("weights", sheet("weight", [("x", "0,0,1"), ("y", "0,1,0"), ("z", "1,0,0")]))
     write_file("buyer", buyer_terms)
-    write_file("roll", even_roll("0.125,0.125,0.125"))
+    write_file("roll", roll_file([evenly("0", thirds("0.125,0.125,0.125"))]))
     scene()
   })
 }
@@ -58,7 +76,7 @@ test "each verdict has its own exit code" with scenarios {
   )
 
   with_tool(() => {
-    write_file("roll", even_roll(values))
+    write_file("roll", roll_file([evenly("0", thirds(values))]))
     run = run_command(arguments)
     expect run.exit_code == code and run.stderr == ""
     expect run.stdout.starts_with(opening)
@@ -70,7 +88,7 @@ test "bad input gets a message and no verdict" with scenarios {
     ("roll", sheet("meters,lane", [("0,left", "0,0,0")]), "roll: there's no reading at 0 m middle"),
     (
       "roll",
-      even_roll("0,0,0", first: 390),
+      roll_file([evenly("0", thirds("0,0,0"))], first: 390),
       "the reading at 0 m left and the master have different wavelengths",
     ),
     (
@@ -80,7 +98,7 @@ test "bad input gets a message and no verdict" with scenarios {
     ),
     (
       "master",
-      "sample,{wavelengths()},760\nM-1,{bands("0,0,0")},0",
+      "sample,{wavelengths(36)},760\nM-1,{thirds("0,0,0")},0",
       "the master and the lamps have different wavelengths",
     ),
     (
@@ -90,7 +108,7 @@ test "bad input gets a message and no verdict" with scenarios {
     ),
     (
       "lamps",
-      "lamp,{wavelengths()},760\nshop,{bands("1,1,1")},1",
+      "lamp,{wavelengths(36)},760\nshop,{thirds("1,1,1")},1",
       "lamp shop and the color weights have different wavelengths",
     ),
     (
@@ -109,7 +127,7 @@ test "bad input gets a message and no verdict" with scenarios {
 
   with_tool(() => {
     write_file(file, text)
-    expect run_command(arguments) == CommandResult { exit_code: 2, stderr: "shade: {message}\n" }
+    expect run_command(arguments) == refusal(message)
   })
 }
 
@@ -117,8 +135,7 @@ test "a lamp file that's joined on at other wavelengths gets no verdict" with sc
   with_tool(() => {
     write_file("lamps", sheet("lamp", [("D65", "1,1,1")]) + sheet("lamp", [("shop", "1,2,3")], 390))
     problem = "this row is a header, and must have the first header's wavelengths"
-    expect run_command(arguments)
-      == CommandResult { exit_code: 2, stderr: "shade: lamps: line 3: {problem}\n" }
+    expect run_command(arguments) == refusal("lamps: line 3: {problem}")
   })
 }
 
@@ -126,14 +143,14 @@ test "an option that's given twice gets no verdict" with scenarios {
   option = each("master", "lamps", "weights", "buyer")
   with_tool(() => {
     expect run_command("{arguments} --{option} {option}")
-      == CommandResult { exit_code: 2, stderr: "shade: --{option} was given twice (see --help)\n" }
+      == refusal("--{option} was given twice (see --help)")
   })
 }
 
 test "a missing file or option gets no verdict" with scenarios {
   with_tool(() => {
     expect run_command(arguments.replace("roll", "lost"))
-      == CommandResult { exit_code: 2, stderr: "shade: \"lost\": no such file or folder\n" }
+      == refusal(`"lost": no such file or folder`)
     expect run_command("roll").exit_code == 2
     expect run_command("--help").stdout.contains("usage")
   })
@@ -147,7 +164,6 @@ test "a report that's lost doesn't count as an approval" with scenarios {
   })
 }
 
-// The tests below start from the files in example/.
 const examples = embed "../example/"
 
 fn example(name: Str) -> Text {
@@ -169,9 +185,7 @@ fn refusal(message: Str) -> CommandResult {
 }
 
 // Returns a header labeled `nm`, with as many wavelengths as the examples have.
-fn pasted_header(first: Int) -> Text {
-  "nm," + List.filled_by(31, i => "{first + 10 * i}").join(",") + "\n"
-}
+fn pasted_header(first: Int) -> Text { "nm,{wavelengths(31, first)}\n" }
 
 test "a lamp that's pasted in with a header at other wavelengths gets no verdict" with scenarios {
   // This is the same lamp, listed from 410 to 710 nm.
@@ -348,13 +362,12 @@ test "opposite tints on a gray can't slip through on a chroma weight below 1" wi
     + "0.2008,0.20096,0.20101,0.20093,0.20071,0.20039,0.19999,0.19953,0.19905,0.1986,0.19827,"
     + "0.19815,0.19825,0.19855,0.19894,0.19932,0.19961,0.1998,0.19991,0.19997"
   gray = List.filled(31, "0.2").join(",")
-  header = example("roll-good.csv").lines()[0]
   terms = `{"formula": {"cmc": {"lightness": 2, "chroma": 1}}, "requirements": [`
     + `{"lamp": "daylight", "from_master": {"approve": 1}, "across_roll": {"approve": 0.9}}]}`
 
   with_example("roll-good.csv", () => {
-    write_file("master", header.replace("meters,lane", "sample") + "\ngray,{gray}")
-    write_file("roll", "{header}\n0,left,{redder}\n0,middle,{gray}\n0,right,{greener}")
+    write_file("master", "sample,{wavelengths(31)}\ngray,{gray}")
+    write_file("roll", roll_file([across("0", redder, gray, greener)]))
     write_file("buyer", terms)
     expect run_command(arguments).exit_code == 4
 
@@ -371,21 +384,13 @@ const gray_terms = """
   }]}
   """
 
-// Each distance has one reflectance for the whole width, or one for each lane. The master's L*
-// is 50.
-fn with_gray_roll(distances: [(Str, Str)], scene: fn()) {
-  var roll = sheet("meters,lane", [])
-  for (meters, levels) in distances {
-    across = levels.words().list()
-    for i, lane in ["left", "middle", "right"] {
-      roll.add("{meters},{lane}" + ",{across[i % across.size]}".repeat(36) + "\n")
-    }
-  }
+fn flat(level: Str) -> Text { thirds("{level},{level},{level}") }
 
+// The master is a gray whose L* is 50.
+fn with_gray_master(scene: fn()) {
   with_tool(() => {
     write_file("master", sheet("sample", [("M-1", "0.184187,0.184187,0.184187")]))
     write_file("buyer", gray_terms)
-    write_file("roll", roll)
     scene()
   })
 }
@@ -399,110 +404,130 @@ fn expect_plan(length: Str, cut_options: Str, exit_code: Int, plan: Str) {
 }
 
 test "a light start is cut off" with scenarios {
-  roll: List<(Str, Str)> = [
-    ("0", "0.210462"),
-    ("2", "0.20592"),
-    ("4", "0.184187"),
-    ("8", "0.184187"),
-    ("12", "0.184187"),
-  ]
-  with_gray_roll(roll, () => expect_plan("12", "--cut 5", 4, """
-    Cutting plan
-    from  to  meters  use        lot
-       0   4       4  off shade  -
-       4  12       8  approve    1
-    Total: 8 m approve, 0 m separate rooms, 4 m left over
+  roll = roll_file([
+    evenly("0", flat("0.210462")),
+    evenly("2", flat("0.20592")),
+    evenly("4", flat("0.184187")),
+    evenly("8", flat("0.184187")),
+    evenly("12", flat("0.184187")),
+  ])
 
-    """))
+  with_gray_master(() => {
+    write_file("roll", roll)
+    expect_plan("12", "--cut 5", 4, """
+      Cutting plan
+      from  to  meters  use        lot
+         0   4       4  off shade  -
+         4  12       8  approve    1
+      Total: 8 m approve, 0 m separate rooms, 4 m left over
+
+      """)
+  })
 }
 
 test "a drifting roll is cut into two lots" with scenarios {
-  roll: List<(Str, Str)> = [
-    ("0", "0.180032"),
-    ("5", "0.182101"),
-    ("10", "0.184187"),
-    ("15", "0.184187"),
-    ("20", "0.186287"),
-    ("25", "0.188404"),
-  ]
-  with_gray_roll(roll, () => expect_plan("25", "--cut 10", 3, """
-    Cutting plan
-    from  to  meters  use      lot
-       0  15      15  approve  1
-      15  25      10  approve  2
-    Total: 25 m approve, 0 m separate rooms, 0 m left over
+  roll = roll_file([
+    evenly("0", flat("0.180032")),
+    evenly("5", flat("0.182101")),
+    evenly("10", flat("0.184187")),
+    evenly("15", flat("0.184187")),
+    evenly("20", flat("0.186287")),
+    evenly("25", flat("0.188404")),
+  ])
 
-    """))
+  with_gray_master(() => {
+    write_file("roll", roll)
+    expect_plan("25", "--cut 10", 3, """
+      Cutting plan
+      from  to  meters  use      lot
+         0  15      15  approve  1
+        15  25      10  approve  2
+      Total: 25 m approve, 0 m separate rooms, 0 m left over
+
+      """)
+  })
 }
 
 test "a good roll's unread stretches are left over, whatever its rows' order" with scenarios {
-  roll: List<(Str, Str)> = [
-    ("27", "0.184187"),
-    ("20.125", "0.184187"),
-    ("15", "0.184187"),
-    ("12.625", "0.184187"),
-    ("7.5", "0.184187"),
-    ("5", "0.184187"),
-    ("0", "0.184187"),
-  ]
-  with_gray_roll(roll, () => expect_plan("27", "--cut 7.5", 0, """
-    Cutting plan
-      from      to  meters  use        lot
-         0     7.5     7.5  approve    1
-       7.5  12.625   5.125  unread     -
-    12.625      15   2.375  too short  -
-        15      27      12  unread     -
-    Total: 7.5 m approve, 0 m separate rooms, 19.5 m left over
+  roll = roll_file([
+    evenly("27", flat("0.184187")),
+    evenly("20.125", flat("0.184187")),
+    evenly("15", flat("0.184187")),
+    evenly("12.625", flat("0.184187")),
+    evenly("7.5", flat("0.184187")),
+    evenly("5", flat("0.184187")),
+    evenly("0", flat("0.184187")),
+  ])
 
-    """))
+  with_gray_master(() => {
+    write_file("roll", roll)
+    expect_plan("27", "--cut 7.5", 0, """
+      Cutting plan
+        from      to  meters  use        lot
+           0     7.5     7.5  approve    1
+         7.5  12.625   5.125  unread     -
+      12.625      15   2.375  too short  -
+          15      27      12  unread     -
+      Total: 7.5 m approve, 0 m separate rooms, 19.5 m left over
+
+      """)
+  })
 }
 
 test "a wider gap can be allowed, and a piece can be for separate rooms" with scenarios {
-  roll: List<(Str, Str)> = [
-    ("0", "0.190966"),
-    ("2", "0.187556"),
-    ("6", "0.184187"),
-    ("10", "0.184187"),
-    ("20", "0.184187"),
-    ("30", "0.184187"),
-  ]
-  with_gray_roll(roll, () => expect_plan("30", "--cut 10 --max-gap 10", 3, """
-    Cutting plan
-    from  to  meters  use             lot
-       0  10      10  separate rooms  -
-      10  30      20  approve         1
-    Total: 20 m approve, 10 m separate rooms, 0 m left over
+  roll = roll_file([
+    evenly("0", flat("0.190966")),
+    evenly("2", flat("0.187556")),
+    evenly("6", flat("0.184187")),
+    evenly("10", flat("0.184187")),
+    evenly("20", flat("0.184187")),
+    evenly("30", flat("0.184187")),
+  ])
 
-    """))
+  with_gray_master(() => {
+    write_file("roll", roll)
+    expect_plan("30", "--cut 10 --max-gap 10", 3, """
+      Cutting plan
+      from  to  meters  use             lot
+         0  10      10  separate rooms  -
+        10  30      20  approve         1
+      Total: 20 m approve, 10 m separate rooms, 0 m left over
+
+      """)
+  })
 }
 
 test "a later piece goes back to an earlier lot" with scenarios {
-  roll: List<(Str, Str)> = [
-    ("0", "0.184187"),
-    ("4", "0.184187"),
-    ("5", "0.190109 0.184187 0.178388"),
-    ("6", "0.187556"),
-    ("10", "0.187556"),
-    ("11", "0.210462"),
-    ("12", "0.180858"),
-    ("16", "0.180858"),
-    ("17", "0.210462"),
-    ("18", "0.184187"),
-    ("22", "0.184187"),
-  ]
-  with_gray_roll(roll, () => expect_plan("22", "--cut 4", 4, """
-    Cutting plan
-    from  to  meters  use        lot
-       0   4       4  approve    1
-       4   6       2  off shade  -
-       6  10       4  approve    1
-      10  12       2  off shade  -
-      12  16       4  approve    2
-      16  18       2  off shade  -
-      18  22       4  approve    1
-    Total: 16 m approve, 0 m separate rooms, 6 m left over
+  roll = roll_file([
+    evenly("0", flat("0.184187")),
+    evenly("4", flat("0.184187")),
+    across("5", flat("0.190109"), flat("0.184187"), flat("0.178388")),
+    evenly("6", flat("0.187556")),
+    evenly("10", flat("0.187556")),
+    evenly("11", flat("0.210462")),
+    evenly("12", flat("0.180858")),
+    evenly("16", flat("0.180858")),
+    evenly("17", flat("0.210462")),
+    evenly("18", flat("0.184187")),
+    evenly("22", flat("0.184187")),
+  ])
 
-    """))
+  with_gray_master(() => {
+    write_file("roll", roll)
+    expect_plan("22", "--cut 4", 4, """
+      Cutting plan
+      from  to  meters  use        lot
+         0   4       4  approve    1
+         4   6       2  off shade  -
+         6  10       4  approve    1
+        10  12       2  off shade  -
+        12  16       4  approve    2
+        16  18       2  off shade  -
+        18  22       4  approve    1
+      Total: 16 m approve, 0 m separate rooms, 6 m left over
+
+      """)
+  })
 }
 
 const terms_without_halogen = """
@@ -518,16 +543,14 @@ const terms_without_halogen = """
   """
 
 test "a flaw that only one lamp shows at one edge is cut out" with scenarios {
-  (_, some(good)) = example("master.csv").lines()[1].cut(',') else panic("it has a label")
-  [header, _, middle, ..] = example("roll-showroom.csv").lines() else panic("it has three lanes")
-  var roll = "{header}\n"
-  for meters in [0, 3, 6, 8, 10, 14, 18] {
-    for lane in ["left", "middle", "right"] { roll.add("{meters},{lane},{good}\n") }
-  }
+  good = master_times(1.0)
+  roll = roll_file(["0", "3", "6", "8", "10", "14", "18"].map(meters => {
+    across(meters, good, good, if meters == "8" { showroom_flaw(:middle) } else { good })
+  }))
 
   with_example("roll-showroom.csv", () => {
     write_file("buyer", terms_without_halogen)
-    write_file("roll", roll.replace("\n8,right,{good}", middle.replace("0,middle", "\n8,right")))
+    write_file("roll", roll)
     expect_plan("18", "--cut 7", 4, """
       Cutting plan
       from  to  meters  use        lot
@@ -630,28 +653,13 @@ const too_light = "0.2043,0.2055,0.2074,0.2100,0.2135,0.2180,0.2237,0.2302,0.237
   + "0.2444,0.2512,0.2572,0.2625,0.2674,0.2721,0.2775,0.2841,0.2924,0.3021,0.3126,"
   + "0.3223,0.3305,0.3371,0.3430,0.3497,0.3588,0.3723,0.3914,0.4145,0.4375,0.4562"
 
-// Writes a roll at the examples' wavelengths. `values_at` is given a distance and a lane.
-fn write_roll(distances: [Str], values_at: fn(Str, Str) -> Text) {
-  var roll = "{example("roll-good.csv").lines()[0]}\n"
-  for meters in distances {
-    for lane in ["left", "middle", "right"] {
-      roll.add("{meters},{lane},{values_at(meters, lane)}\n")
-    }
-  }
-
-  write_file("roll", roll)
-}
-
 test "a light spot is listed under just the chosen lamp" with scenarios {
   good = "0.1741,0.1751,0.1768,0.1790,0.1819,0.1857,0.1906,0.1962,0.2022,"
     + "0.2083,0.2140,0.2192,0.2237,0.2279,0.2319,0.2365,0.2421,0.2492,0.2575,0.2664,"
     + "0.2746,0.2816,0.2873,0.2923,0.2980,0.3057,0.3173,0.3335,0.3532,0.3728,0.3888"
 
   with_example("roll-good.csv", () => {
-    write_roll(["0", "12.5"], (meters, lane) => {
-      if meters == "0" and lane == "left" { too_light } else { good }
-    })
-
+    write_file("roll", roll_file([across("0", too_light, good, good), evenly("12.5", good)]))
     expect run_command("{arguments} --under halogen") == CommandResult {
       exit_code: 4,
       stdout: """
@@ -678,9 +686,11 @@ test "a light spot is listed under just the chosen lamp" with scenarios {
 }
 
 test "a plan follows one lamp's report" with scenarios {
-  (_, some(good)) = example("master.csv").lines()[1].cut(',') else panic("it has a label")
+  good = master_times(1.0)
+  roll =
+    roll_file([evenly("0", too_light), evenly("4", good), evenly("8", good), evenly("12", good)])
   with_example("roll-good.csv", () => {
-    write_roll(["0", "4", "8", "12"], (meters, _) => if meters == "0" { too_light } else { good })
+    write_file("roll", roll)
     expect run_command("{arguments} --length 12 --cut 8 --under daylight") == CommandResult {
       exit_code: 4,
       stdout: """
@@ -772,10 +782,10 @@ test "one lamp's report leads with the failure that decided the verdict" with sc
 }
 
 test "a plan cuts out a flaw that the chosen lamp doesn't show" with scenarios {
-  (_, some(good)) = example("master.csv").lines()[1].cut(',') else panic("it has a label")
-  flawed: Text = example("roll-showroom.csv").lines()[2].trim_prefix("0,middle,")
+  good = master_times(1.0)
+  roll = roll_file([evenly("0", showroom_flaw(:middle)), evenly("6", good), evenly("12", good)])
   with_example("roll-good.csv", () => {
-    write_roll(["0", "6", "12"], (meters, _) => if meters == "0" { flawed } else { good })
+    write_file("roll", roll)
     expect run_command("{arguments} --under daylight --length 12 --cut 6 --max-gap 6")
       == CommandResult {
         exit_code: 4,
@@ -822,7 +832,11 @@ test "a lamp that the buyer doesn't require gets no report, even if it has a tab
 }
 
 test "a fault in the files is named before a lamp that isn't required" with scenarios {
-  (file, text) = each(("buyer", ""), ("roll", ""), ("roll", even_roll("0,0,0", first: 390)))
+  (file, text) = each(
+    ("buyer", ""),
+    ("roll", ""),
+    ("roll", roll_file([evenly("0", thirds("0,0,0"))], first: 390)),
+  )
   with_tool(() => {
     write_file(file, text)
     refused = run_command(arguments)
@@ -926,12 +940,16 @@ fn master_times(factor: F64) -> Text {
   values.map(value => (value * factor).to_fixed(4)).join(",")
 }
 
-test "the worst failure leads with the light spot, and not with a good reading" with scenarios {
-  with_example("roll-good.csv", () => {
-    write_roll(["0", "4"], (meters, lane) => {
-      master_times(if meters == "4" and lane == "left" { 1.2 } else { 1.0 })
-    })
+// Returns a reading of roll-showroom.csv, which matches the examples' master only in daylight.
+fn showroom_flaw(lane: Lane) -> Text {
+  example("roll-showroom.csv").lines()[1 + Int(lane)].trim_prefix("0,{lane.name},")
+}
 
+test "the worst failure leads with the light spot, and not with a good reading" with scenarios {
+  good = master_times(1.0)
+  roll = roll_file([evenly("0", good), across("4", master_times(1.2), good, good)])
+  with_example("roll-good.csv", () => {
+    write_file("roll", roll)
     expect run_command(arguments) == CommandResult {
       exit_code: 4,
       stdout: """
@@ -974,15 +992,14 @@ test "the worst failure leads with the light spot, and not with a good reading" 
 }
 
 test "a lamp that earns the verdict keeps its worst failure, and a plan comes last" with scenarios {
-  flawed: Text = example("roll-showroom.csv").lines()[3].trim_prefix("0,right,")
-  with_example("roll-good.csv", () => {
-    write_roll(["0", "4", "8"], (meters, lane) => match (meters, lane) {
-      ("8", "left") => flawed
-      ("8", "middle") => master_times(1.045)
-      ("8", "right") => master_times(0.945)
-      else => master_times(1.0)
-    })
+  roll = roll_file([
+    evenly("0", master_times(1.0)),
+    evenly("4", master_times(1.0)),
+    across("8", showroom_flaw(:right), master_times(1.045), master_times(0.945)),
+  ])
 
+  with_example("roll-good.csv", () => {
+    write_file("roll", roll)
     expect run_command("{arguments} --length 8 --cut 4 --under daylight") == CommandResult {
       exit_code: 4,
       stdout: """
