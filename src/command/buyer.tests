@@ -1,6 +1,6 @@
 // The buyer's file.
 import server/scenarios { run_command, write_file }
-import ./helpers { across, arguments, refusal, roll_file, wavelengths, with_example }
+import ./helpers { across, arguments, example, refusal, roll_file, wavelengths, with_example }
 
 test "opposite tints on a gray can't slip through on a chroma weight below 1" with scenarios {
   // In daylight, these are 0.3 redder and 0.3 greener than the gray.
@@ -22,5 +22,12 @@ test "opposite tints on a gray can't slip through on a chroma weight below 1" wi
 
     write_file("buyer", terms.replace(`"chroma": 1`, `"chroma": 0.5`).replace("0.9", "1"))
     expect run_command(arguments) == refusal(`buyer: "formula.cmc.chroma": must be at least 1`)
+  })
+}
+
+test "a buyer that names a lamp twice gets no verdict" with scenarios {
+  with_example("roll-good.csv", () => {
+    write_file("buyer", example("buyer.json").replace("halogen", "daylight"))
+    expect run_command(arguments) == refusal("buyer: names a lamp twice")
   })
 }

@@ -1,6 +1,6 @@
 // Tables that leave out some of the visible wavelengths.
 import server/scenarios { read_file, run_command, write_file }
-import ./helpers { arguments, refusal, with_example }
+import ./helpers { arguments, example, refusal, with_example }
 
 const table_files = ["roll", "master", "lamps", "weights"]
 
@@ -51,5 +51,16 @@ test "one short table among good ones is named" with scenarios {
   with_example("roll-good.csv", () => {
     cut_columns(file, nanometers => low <= nanometers <= high and nanometers % step == 0)
     expect run_command(arguments) == refusal("{name} must {rule}")
+  })
+}
+
+test "weights with a row of zeros are named before a roll that's short" with scenarios {
+  [header, _, y, z] = example("weights.csv").lines() else panic("it has three rows")
+  with_example("roll-good.csv", () => {
+    write_file("weights", "{header}\nx{",0".repeat(31)}\n{y}\n{z}\n")
+    cut_columns("roll", nanometers => nanometers <= 690)
+    expect run_command(arguments) == refusal(
+      "the color weights aren't an observer's: z must peak at a shorter wavelength than y, and y than x"
+    )
   })
 }

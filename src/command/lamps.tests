@@ -1,4 +1,4 @@
-// Lamp files that are pasted together, and lamps in finer steps than the readings.
+// Lamp files that are pasted together, lamps in finer steps, and lamps that can't be used.
 import server/scenarios { CommandResult, run_command, write_file }
 import /src/tables
 import ./helpers { arguments, example, refusal, sheet, wavelengths, with_example, with_tool }
@@ -105,10 +105,57 @@ test "a lamp's lines count, though they fall between the readings' wavelengths" 
   })
 }
 
+test "lines of different strengths in a 2 nm table each count" with scenarios {
+  columns = List.filled_by(151, i => 400 + 2 * i)
+  power = columns.map(nanometers => match nanometers {
+    432 => "200"
+    546 => "250"
+    612 => "150"
+    else => "1"
+  })
+
+  header = columns.map(nanometers => "{nanometers}").join(",")
+  terms =
+    `{"formula": {"cmc": {"lightness": 2, "chroma": 1}}, "requirements": [{"lamp": "showroom",`
+      + `"from_master": {"approve": 1.0, "separate_rooms": 1.5}, "across_roll": {"approve": 0.8}}]}`
+
+  with_example("roll-showroom.csv", () => {
+    write_file("lamps", "lamp,{header}\nshowroom,{power.join(",")}\n")
+    write_file("buyer", terms)
+    expect run_command(arguments) == CommandResult {
+      exit_code: 4,
+      stdout: """
+        Verdict: redye
+        Worst: 0 m right against master under showroom is 1.12 yellower, 1.06 redder, 0.53 lighter
+
+        Largest differences
+        lamp      from master  across roll
+        showroom         1.57         0.10
+
+        Failures
+        lamp      position    against  difference  limits     verdict         direction
+        showroom  0 m left    master         1.48  1.00/1.50  separate rooms  1.03 yellower, 1.00 redder, 0.49 lighter
+        showroom  0 m middle  master         1.52  1.00/1.50  redye           1.08 yellower, 1.02 redder, 0.51 lighter
+        showroom  0 m right   master         1.57  1.00/1.50  redye           1.12 yellower, 1.06 redder, 0.53 lighter
+
+        """,
+    }
+  })
+}
+
 test "a lamp whose finer step doesn't divide the readings' gets no verdict" with scenarios {
   with_example("roll-showroom.csv", () => {
     write_file("lamps", fine_lamps(4, [436, 544, 616]))
     expect run_command(arguments)
       == refusal("lamp daylight and the color weights have different wavelengths")
+  })
+}
+
+test "a required lamp with no power is named" with scenarios {
+  [header, daylight, _, showroom] = example("lamps.csv").lines() else panic("it has three lamps")
+  with_example("roll-good.csv", () => {
+    write_file("lamps", "{header}\n{daylight}\nhalogen{",0".repeat(31)}\n{showroom}\n")
+    expect run_command(arguments)
+      == refusal("under lamp halogen, a white's X, Y or Z is zero or out of range")
   })
 }

@@ -127,6 +127,28 @@ test "a roll isn't approved by choosing the one lamp under which it passes" with
   })
 }
 
+test "one lamp's report names opposite errors that fail only under another" with scenarios {
+  with_example("roll-edges.csv", () => {
+    expect run_command("{arguments} --under halogen") == CommandResult {
+      exit_code: 3,
+      stdout: """
+        Verdict: approve for separate rooms
+        Worst: 30 m right against 30 m left under daylight is 1.63 darker, 0.22 bluer, 0.09 greener
+
+        Largest differences
+        lamp     from master  across roll
+        halogen         0.38         0.75
+
+        Worse under other lamps
+        lamp      position    against     difference  limits     verdict         direction
+        daylight  30 m left   30 m right        0.74  0.50/0.90  separate rooms  1.63 lighter, 0.22 yellower, 0.09 redder
+        daylight  30 m right  30 m left         0.74  0.50/0.90  separate rooms  1.63 darker, 0.22 bluer, 0.09 greener
+
+        """,
+    }
+  })
+}
+
 test "one lamp's report leads with the failure that decided the verdict" with scenarios {
   with_example("roll-showroom.csv", () => {
     expect run_command("{arguments} --under halogen") == CommandResult {

@@ -2,7 +2,7 @@
 import server/scenarios { CommandResult, run_command, write_file }
 import ./helpers {
   across, arguments, evenly, master_times, refusal, roll_file, sheet, showroom_flaw,
-  terms_without_halogen, thirds, with_example, with_tool,
+  terms_without_halogen, thirds, wavelengths, with_example, with_tool,
 }
 
 const gray_terms = """
@@ -177,6 +177,39 @@ test "a flaw that only one lamp shows at one edge is cut out" with scenarios {
       Total: 8 m approve, 0 m separate rooms, 10 m left over
 
       """)
+  })
+}
+
+test "a roll of 0 m has an empty plan, after a failure too small for a direction" with scenarios {
+  gray = List.filled(31, "0.125").join(",")
+  lighter = List.filled(31, "0.12502").join(",")
+  terms = `{"formula": "cielab", "requirements": [{"lamp": "daylight",`
+    + `"from_master": {"approve": 0, "separate_rooms": 0.5}, "across_roll": {"approve": 0.5}}]}`
+
+  with_example("roll-good.csv", () => {
+    write_file("master", "sample,{wavelengths(31)}\ngray,{gray}\n")
+    write_file("roll", roll_file([across("0", gray, lighter, gray)]))
+    write_file("buyer", terms)
+    expect run_command("{arguments} --length 0 --cut 1") == CommandResult {
+      exit_code: 3,
+      stdout: """
+        Verdict: approve for separate rooms
+        Worst: 0 m middle against master under daylight is off by under 0.01 each way
+
+        Largest differences
+        lamp      from master  across roll
+        daylight         0.01         0.01
+
+        Failures
+        lamp      position    against  difference  limits     verdict         direction
+        daylight  0 m middle  master         0.01  0.00/0.50  separate rooms  off by under 0.01 each way
+
+        Cutting plan
+        from  to  meters  use  lot
+        Total: 0 m approve, 0 m separate rooms, 0 m left over
+
+        """,
+    }
   })
 }
 
