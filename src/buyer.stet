@@ -14,7 +14,12 @@ pub type Grade = Verdict where it != :redye
 
 pub type Limit = Amount where it >= 0
 
-// The words are those that a buyer's file gets for the same fault.
+// A constructor's refusals, in the words that a buyer's file gets for the same fault.
+//
+// The JSON reader makes the first two from `Limit`, and takes the other three from the `where`
+// clauses of `Tolerance` and `Buyer`. Those three have to be typed twice: Stet allows only a plain
+// string literal as a `where` clause's message, and a constructor can't ask for it. A test in
+// buyer.tests checks that a file and a caller get the same words.
 pub table BuyerError      | message: Str {
   negative_approve        | `"approve": must be at least 0`
   negative_separate_rooms | `"separate_rooms": must be at least 0`

@@ -10,14 +10,18 @@ pub type Amount = Decimal(2)
 pub type Formula = cielab | cmc(CmcWeights)
 
 // A larger weight forgives more. Most buyers use 2 and 1.
-pub data CmcWeights { lightness: CmcWeight, chroma: ChromaWeight }
+pub data CmcWeights { lightness: LightnessWeight, chroma: ChromaWeight }
+
+// A weight of any size. It multiplies a unit and isn't a difference in color, so it has a type of
+// its own, and can't be passed or compared as an `Amount`.
 pub type Hundredths = Decimal(2)
-pub type CmcWeight = Hundredths where it > 0
+
+pub type LightnessWeight = Hundredths where it > 0
 
 // A smaller weight would give hue a wider unit than chroma, which `Scale` rules out.
 pub type ChromaWeight = Hundredths where it >= 1
 
-// The words are those that a buyer's file gets for the same fault.
+// The words are those that the JSON reader makes from the two weights' `where` clauses.
 pub table CmcWeightError | message: Str {
   low_lightness          | `"lightness": must be more than 0`
   low_chroma             | `"chroma": must be at least 1`
@@ -91,7 +95,7 @@ pub type Scale { lightness: Unit, chroma: Unit, hue: Unit }
   // less than their sum if hue had the wider unit. The slack is for rounding.
   claim @hue <= @chroma * 1.00001
 
-// This holds the unit for any CmcWeight.
+// This holds the unit for any weight of lightness or chroma.
 pub type Unit = F64 where 0.001 <= it <= 1e18
 
 pub spec fn Scale.widest_unit(self) -> Unit { max(@lightness, max(@chroma, @hue)) }
@@ -163,7 +167,9 @@ fn hue_share(chroma: F64, hue: F64) -> F64 {
 }
 
 // The prover can bound this for the largest weights too, unlike `F64(weight)`.
-fn factor(weight: CmcWeight) -> F64 {
+fn factor(weight: Hundredths) -> F64 {
+  proved require weight > 0
+
   claim 0.0099 <= result <= 1e17
   claim if weight <= 1000 { (result - F64(weight)).abs() <= 1e-9 }
 

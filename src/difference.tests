@@ -8,7 +8,7 @@ fn cielab(reference: Color, sample: Color) -> Difference {
   Scale.new(:cielab, reference).difference(reference, sample)
 }
 
-fn cmc(lightness: CmcWeight, chroma: ChromaWeight, reference: Color, sample: Color) -> F64 {
+fn cmc(lightness: LightnessWeight, chroma: ChromaWeight, reference: Color, sample: Color) -> F64 {
   scale = Scale.new(:cmc(CmcWeights { lightness, chroma }), reference)
   scale.unrounded_distance(reference, sample)
 }
