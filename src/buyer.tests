@@ -1,4 +1,5 @@
 import ./difference { CmcWeights, Hundredths }
+import ./outcomes { outcome }
 
 test "a difference that equals a limit is within it" {
   tolerance = Tolerance { approve: 0.8, separate_rooms: 1.5 }
@@ -20,11 +21,6 @@ fn buyer_text(requirements: Str) -> Text {
   `{"formula":{"cmc":{"lightness":2,"chroma":1}},"requirements":[` + requirements + "]}"
 }
 
-fn problem(text: Str) -> Text {
-  _ = read_buyer(text) catch e { return "{e}" }
-  "no problem"
-}
-
 test "a buyer is read from JSON" {
   buyer = read_buyer(buyer_text(daylight))
   expect buyer.formula is :cmc(weights) and weights.lightness == 2 and weights.chroma == 1
@@ -39,13 +35,14 @@ test "a buyer is read from JSON" {
 }
 
 test "a buyer must require some lamps, each once" {
-  expect problem(buyer_text("")) == "must require at least one lamp"
-  expect problem(buyer_text("{daylight},{daylight}")) == "names a lamp twice"
+  expect outcome(() => read_buyer(buyer_text(""))) == "must require at least one lamp"
+  expect outcome(() => read_buyer(buyer_text("{daylight},{daylight}"))) == "names a lamp twice"
 
   stricter = daylight.replace("0.8", "0.7")
   other = daylight.replace("D65", "d65")
-  expect problem(buyer_text("{daylight},{other}")) == "no problem"
-  expect problem(buyer_text("{daylight},{other},{stricter}")) == "names a lamp twice"
+  expect outcome(() => read_buyer(buyer_text("{daylight},{other}"))) == "accepted"
+  expect outcome(() => read_buyer(buyer_text("{daylight},{other},{stricter}")))
+    == "names a lamp twice"
 }
 
 test "a fault in a buyer's terms is described" {
@@ -56,18 +53,20 @@ test "a fault in a buyer's terms is described" {
     (`"approve":0.5`, `"approve":0.5,"approve":9`, "across_roll.approve\": appears twice"),
     (`,"across_roll":{"approve":0.5}`, "", "across_roll\": is needed"),
   )
-  expect problem(buyer_text(daylight.replace(good, bad))) == "\"requirements[0].{message}"
+  expect outcome(() => read_buyer(buyer_text(daylight.replace(good, bad))))
+    == "\"requirements[0].{message}"
 }
 
 test "the lightness weight can be below 1, but can't be zero" {
-  expect problem(buyer_text(daylight).replace(`"lightness":2`, `"lightness":0.01`)) == "no problem"
-  expect problem(buyer_text(daylight).replace(`"lightness":2`, `"lightness":0`))
-    == `"formula.cmc.lightness": must be more than 0`
+  low = buyer_text(daylight).replace(`"lightness":2`, `"lightness":0.01`)
+  zero = buyer_text(daylight).replace(`"lightness":2`, `"lightness":0`)
+  expect outcome(() => read_buyer(low)) == "accepted"
+  expect outcome(() => read_buyer(zero)) == `"formula.cmc.lightness": must be more than 0`
 }
 
 test "the chroma weight can't be below 1" {
   weight = each("0.99", "0.5", "0", "-1")
-  expect problem(buyer_text(daylight).replace(`"chroma":1`, `"chroma":` + weight))
+  expect outcome(() => read_buyer(buyer_text(daylight).replace(`"chroma":1`, `"chroma":` + weight)))
     == `"formula.cmc.chroma": must be at least 1`
 }
 
@@ -78,19 +77,18 @@ test "a misspelled limit isn't ignored" {
   }
 }
 
-// Returns the refusal that a caller gets for a buyer who requires these lamps.
-fn lamps_problem(lamps: [Str]) -> Text {
+// Returns a buyer who allows no difference under any of these lamps.
+pub fn buyer_requiring(lamps: [Str]) -> Buyer {
   any_miss = Tolerance { approve: 0 }
   requirements =
     lamps.map(lamp => Requirement { lamp, from_master: any_miss, across_roll: any_miss })
-  _ = Buyer.new(:cielab, requirements) catch e { return "{e}" }
-  "no problem"
+  Buyer.new(:cielab, requirements)
 }
 
 test "a caller's own buyer with no lamps, or a lamp twice, is refused" {
-  expect lamps_problem(["D65", "A"]) == "no problem"
-  expect lamps_problem([]) == "must require at least one lamp"
-  expect lamps_problem(["D65", "A", "D65"]) == "names a lamp twice"
+  expect outcome(() => buyer_requiring(["D65", "A"])) == "accepted"
+  expect outcome(() => buyer_requiring([])) == "must require at least one lamp"
+  expect outcome(() => buyer_requiring(["D65", "A", "D65"])) == "names a lamp twice"
 }
 
 test "a caller's own terms get the buyer or the refusal that a file of them gets" {
@@ -116,7 +114,7 @@ test "a caller's own terms get the buyer or the refusal that a file of them gets
   ) catch e {
     // A file's refusal begins with the whole path to the field.
     message: Text = "{e}"
-    expect problem(file).ends_with(message.trim_prefix(`"`))
+    expect outcome(() => read_buyer(file)).ends_with(message.trim_prefix(`"`))
     return
   }
 

@@ -1,3 +1,4 @@
+import ./outcomes { outcome }
 import ./samples { bands }
 
 fn at(meters: Meters, lane: Lane) -> Reading {
@@ -33,18 +34,17 @@ test "a position that was read twice is named" {
   )
 }
 
-// Returns what's wrong with a roll that's read in every lane at these distances, the right first.
-fn problem(distances: [Meters], length: Meters?) -> Text {
+// Tries a roll that's read in every lane at these distances, the right first.
+fn roll_read_at(distances: [Meters], length: Meters?) -> Text {
   readings = distances.flat_map(meters => Lane.all.reversed().map(lane => at(meters, lane)))
-  _ = Roll.new(readings, length) catch e { return "{e}" }
-  "no problem"
+  outcome(() => Roll.new(readings, length))
 }
 
-test problem {
-  [5, 12], none           => "no problem"
-  [0, 30], 30             => "no problem"
-  [5000, 0.001, 0], 5000  => "no problem"
-  [0], 0                  => "no problem"
+test roll_read_at {
+  [5, 12], none           => "accepted"
+  [0, 30], 30             => "accepted"
+  [5000, 0.001, 0], 5000  => "accepted"
+  [0], 0                  => "accepted"
   [], 30                  => "there's no reading at 0 m left"
   [0.001, 30], 30         => "there's no reading at 0 m left"
   [40, 5], 30             => "there's no reading at 0 m left"

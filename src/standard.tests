@@ -1,18 +1,7 @@
-import ./buyer { Tolerance }
+import ./buyer { buyer_requiring }
+import ./outcomes { outcome }
 import ./samples { band_weights, bands, even_lamp, peaked_weights }
 import ./spectrum { Level, Nanometers, Spectrum }
-
-fn buyer_requiring(names: [Str]) -> Buyer {
-  any_miss = Tolerance { approve: 0 }
-  Buyer {
-    formula: :cielab,
-    requirements: names.map(lamp => Requirement {
-      lamp,
-      from_master: any_miss,
-      across_roll: any_miss,
-    }),
-  }
-}
 
 fn gray() -> Reflectance { bands(0.2, 0.2, 0.2) }
 
@@ -58,16 +47,15 @@ test "a master at other wavelengths is refused" {
   ) fails StandardError.master_wavelengths
 }
 
-// Returns "accepted", or else the reason why tables at these wavelengths aren't.
-fn outcome(first: Nanometers, step: Nanometers, size: Size) -> Text {
+// Tries a master, a lamp and weights that all have these wavelengths.
+fn standard_at(first: Nanometers, step: Nanometers, size: Size) -> Text {
   flat = Spectrum { first, step, values: List.filled(size, 0.5) }
   lamps = [Lamp { name: "flat", power: flat }]
   weights = peaked_weights(flat)
-  _ = Standard.new(flat, lamps, weights, buyer_requiring(["flat"])) catch e { return "{e}" }
-  "accepted"
+  outcome(() => Standard.new(flat, lamps, weights, buyer_requiring(["flat"])))
 }
 
-test outcome {
+test standard_at {
   400, 10, 31              => "accepted"
   400, 1, 301              => "accepted"
   380, 5, 81               => "accepted"
@@ -184,10 +172,8 @@ test "a finer lamp whose shares add up to more than a float holds is refused" {
   expect power_used(table_at(5, _ => F64.max_value()), 10) fails LampError.no_white("shop")
 }
 
-// Returns "accepted", or else the reason why these weights aren't.
-fn weights_outcome(weights: Weights, lamp: Lamp = even_lamp()) -> Text {
-  _ = Standard.new(gray(), [lamp], weights, buyer_requiring([lamp.name])) catch e { return "{e}" }
-  "accepted"
+fn standard_with(weights: Weights, lamp: Lamp = even_lamp()) -> Standard {
+  Standard.new(gray(), [lamp], weights, buyer_requiring([lamp.name]))
 }
 
 // A row of weights that adds up to `sum`. It has its largest value at `peak`, and again later.
@@ -219,7 +205,8 @@ test "weights are accepted just if their peaks are in order, and their sums with
   }
 
   power = 1.0 / scale
-  answer = weights_outcome(weights, Lamp { name: "even", power: bands(power, power, power) })
+  lamp = Lamp { name: "even", power: bands(power, power, power) }
+  answer = outcome(() => standard_with(weights, lamp))
   smallest = min(x.sum, min(y.sum, z.sum))
   largest = max(x.sum, max(y.sum, z.sum))
   if z_peak < y_peak < x_peak and 100 * smallest >= 97 * largest {
@@ -236,7 +223,7 @@ test "a row of zeros is blamed on the weights, and not on the lamp" {
     Weights { ..band_weights(), z: zeros },
     Weights { x: zeros, y: zeros, z: zeros },
   )
-  expect weights_outcome(weights).contains("observer")
+  expect outcome(() => standard_with(weights)).contains("observer")
 }
 
 test "sums at exactly 97% are accepted, and any lower are refused" {
@@ -246,7 +233,7 @@ test "sums at exactly 97% are accepted, and any lower are refused" {
     Weights { ..band_weights(), y: bands(0.0, level, 0.0) },
     Weights { ..band_weights(), z: bands(level, 0.0, 0.0) },
   )
-  expect (weights_outcome(weights) == "accepted") == is_accepted
+  expect (outcome(() => standard_with(weights)) == "accepted") == is_accepted
 }
 
 test "a wrong range or step is named before weights that aren't an observer's" {
@@ -264,8 +251,8 @@ test "a wrong range or step is named before weights that aren't an observer's" {
       "lamp shop and the color weights have different wavelengths",
     ),
   )
-  expect weights_outcome(Weights { x: row, y: row, z: row }, Lamp { name: "shop", power })
-    == message
+  weights = Weights { x: row, y: row, z: row }
+  expect outcome(() => standard_with(weights, Lamp { name: "shop", power })) == message
 }
 
 test "the lamps' faults are named in the buyer's order, and the weights before a missing white" {
@@ -290,7 +277,6 @@ test "the lamps' faults are named in the buyer's order, and the weights before a
   )
 
   buyer = buyer_requiring(required.words().list())
-  var answer = "accepted"
-  _ = Standard.new(Spectrum { ..gray(), first }, lamps, weights, buyer) catch e { answer = "{e}" }
-  expect answer.contains(words)
+  master = Spectrum { ..gray(), first }
+  expect outcome(() => Standard.new(master, lamps, weights, buyer)).contains(words)
 }

@@ -1,3 +1,5 @@
+import ./outcomes { outcome }
+
 fn columns(a: Level, b: Level, c: Level) -> Spectrum {
   Spectrum { first: 450, step: 100, values: [a, b, c] }
 }
@@ -8,11 +10,6 @@ const roll_text = """
   2.5,middle,0.2,0.3,0.4
   2.5,right,0.3,0.4,1.5
   """
-
-fn roll_problem(text: Str) -> Text {
-  _ = read_roll(text) catch e { return "{e}" }
-  "no problem"
-}
 
 test "each kind of table is read" {
   expect read_lamps("lamp,450,550,650\nD65,1,2,3\n\"shop, warm\",4,5,6e1\n") == [
@@ -178,17 +175,17 @@ test "a fault in a roll's table is described" {
     ("middle", "left", "there are two readings at 2.5 m left"),
     ("2.5,right", "3,right", "there's no reading at 2.5 m right"),
   )
-  expect roll_problem(roll_text.replace(good, bad)) == problem
+  expect outcome(() => read_roll(roll_text.replace(good, bad))) == problem
 }
 
 test "a value that isn't a measurement is refused" {
-  expect roll_problem(roll_text.replace("1.5", each("", "-0.01", "NaN", "inf", "1e999", "15%")))
-    == "line 4: the value at 650 nm must be a number, 0 or more"
+  text = roll_text.replace("1.5", each("", "-0.01", "NaN", "inf", "1e999", "15%"))
+  expect outcome(() => read_roll(text)) == "line 4: the value at 650 nm must be a number, 0 or more"
 }
 
 test "a table with the wrong rows is refused" {
-  expect roll_problem("") == "the file is empty"
-  expect roll_problem("meters,lane,450,550") == "the roll has no readings"
+  expect outcome(() => read_roll("")) == "the file is empty"
+  expect outcome(() => read_roll("meters,lane,450,550")) == "the roll has no readings"
   expect read_master(each("sample,1,2", "sample,1,2\na,0,0\nb,0,0")) fails TableError {
     problem: "expected exactly one row",
     ..,
@@ -202,5 +199,5 @@ test "a table with the wrong rows is refused" {
 test "a damaged table is read or refused, and never panics" (position: u8, byte: Ascii?) {
   at = Int(position) % roll_text.size
   rest = if byte is some(new) { "{Char(new)}{roll_text[at + 1..]}" } else { "" }
-  _ = roll_problem(roll_text[..at] + rest)
+  _ = outcome(() => read_roll(roll_text[..at] + rest))
 }
