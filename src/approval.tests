@@ -1,5 +1,5 @@
 import ./buyer { Buyer, Requirement }
-import ./grays { Shading, both_lamps, gray, requirement, roll_of, sample, standard_for }
+import ./grays { Shading, Spot, both_lamps, gray, requirement, roll_of, sample, standard_for }
 import ./samples { band_weights, bands, even_lamp }
 import ./spectrum { Spectrum }
 
@@ -102,10 +102,8 @@ test "failures follow the buyer's lamps, then the master before the roll, then t
   ])
 }
 
-// A lightness in tenths, close enough to the master's that every verdict comes up.
-type Tenths = Int where 475 <= it <= 525
-type Shade = Int where -8 <= it <= 8
-data Spot { daylight: Shade, shop: Shade }
+// A whole roll's cast in the shop, which is small enough that every verdict comes up.
+type Cast = Int where -25 <= it <= 25
 
 // Counts the failures in whole tenths, straight from the limits in `requirement`.
 fn model(lightnesses_by_lamp: [List<Int>]) -> (Verdict, Int) {
@@ -123,14 +121,13 @@ fn model(lightnesses_by_lamp: [List<Int>]) -> (Verdict, Int) {
   (if is_redye { :redye } else if failures > 0 { :separate_rooms } else { :approve }, failures)
 }
 
-test "matches a simple model" (base: Tenths, first: [Spot; 3], rest: List<[Spot; 3]>) {
+test "matches a simple model" (cast: Cast, first: [Spot; 3], rest: List<[Spot; 3]>) {
   var spots = copy first[..]
   for across in rest { spots.extend(across) }
   daylight = spots.map(spot => 500 + spot.daylight)
-  shop = spots.map(spot => base + spot.shop)
+  shop = spots.map(spot => 500 + cast + spot.shop)
 
-  samples = List.filled_by(spots.size, i => sample(F64(daylight[i]) / 10.0, F64(shop[i]) / 10.0))
-  judgement = judge(both_lamps(), roll_of(samples))
+  judgement = judge(both_lamps(), roll_of(spots.map(spot => spot.sample(cast))))
   expect (judgement.verdict(), judgement.failures().size) == model([daylight, shop])
 }
 

@@ -101,17 +101,6 @@ test "shifts name the direction of the error, largest first" {
   expect Difference { total: 0, lightness: 0, red: 0, yellow: 0 }.shifts().is_empty()
 }
 
-test "two colors are as far apart either way round" (
-  formula: Formula,
-  master: Color,
-  one: Color,
-  other: Color,
-) {
-  scale = Scale.new(formula, master)
-  expect scale.distance(one, other) == scale.distance(other, one)
-  expect scale.distance(one, other) >= 0
-}
-
 test "two colors are as far apart whichever comes first" (
   formula: Formula,
   master: Color,
@@ -121,4 +110,5 @@ test "two colors are as far apart whichever comes first" (
   scale = Scale.new(formula, master)
   expect scale.unrounded_distance(one, other) == scale.unrounded_distance(other, one)
   expect scale.distance(one, other) == scale.distance(other, one)
+  expect scale.distance(one, other) >= 0
 }

@@ -57,14 +57,21 @@ pub fn even_roll(lightnesses: [(Meters, F64)]) -> Roll {
   Roll.new(readings, lightnesses.last()?.0)
 }
 
-// The lightness at one distance, in tenths from the master's. The left edge is off by `left` under
-// the shop's lamp alone.
-pub data Shading { daylight: Tenths, shop: Tenths, left: Tenths }
+// How much lighter than the master a reading is under each lamp.
+pub data Spot { daylight: Tenths, shop: Tenths }
 pub type Tenths = Int where -11 <= it <= 11
 
+// `cast` is how many more tenths lighter it is under the shop's lamp alone.
+pub fn Spot.sample(self, cast: Int = 0) -> Reflectance {
+  sample(50.0 + F64(@daylight) / 10.0, 50.0 + F64(@shop + cast) / 10.0)
+}
+
+// A spot that's read in all three lanes, with a cast at the left edge. Three unrelated spots would
+// seldom be approved together.
+pub data Shading { spot: Spot, left_cast: Tenths }
+
 pub fn Shading.samples(self) -> List<Reflectance> {
-  daylight = 50.0 + F64(@daylight) / 10.0
-  [@shop + @left, @shop, @shop].map(shop => sample(daylight, 50.0 + F64(shop) / 10.0))
+  [@spot.sample(@left_cast), @spot.sample(), @spot.sample()]
 }
 
 // Returns the verdict that some of a roll's readings get as a roll of their own.
