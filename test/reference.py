@@ -13,7 +13,8 @@ import re
 import subprocess
 import time
 from collections import namedtuple
-from functools import cache
+from dataclasses import dataclass
+from functools import cache, cached_property
 from pathlib import Path
 
 EXAMPLE = Path(__file__).resolve().parent.parent / "example"
@@ -23,6 +24,7 @@ VERDICTS = {"approve": 0, "separate rooms": 3, "redye": 4}
 NO_VERDICT = 2
 HEADINGS = ["lamp", "position", "against", "difference", "limits", "verdict", "direction"]
 LEFTOVERS = ["unread", "off shade", "too short"]
+PLAN_HEADINGS = ["from", "to", "meters", "use", "lot"]
 WORDS = [("lighter", "darker"), ("redder", "greener"), ("yellower", "bluer")]
 
 
@@ -31,9 +33,47 @@ def read_table(name):
     return {row[0]: [float(cell) for cell in row[1:]] for row in rows}
 
 
-LAMPS = read_table("lamps.csv")
+# `powers` has each lamp's values at the wavelengths in `columns`, by the lamp's name.
+LampTable = namedtuple("LampTable", "columns powers")
+
+EXAMPLE_LAMPS = LampTable(WAVELENGTHS, read_table("lamps.csv"))
+LAMP_NAMES = list(EXAMPLE_LAMPS.powers)
 WEIGHTS = read_table("weights.csv")
 EXAMPLE_BUYER = json.loads((EXAMPLE / "buyer.json").read_text())
+
+
+def shared(columns, power):
+    """Hands each of a lamp's values to the two wavelengths beside it, by nearness."""
+    totals = dict.fromkeys(WAVELENGTHS, 0)
+    for nanometers, value in zip(columns, power):
+        past = nanometers % 10
+        totals[nanometers - past] += value * (10 - past) / 10
+        if past:
+            totals[nanometers - past + 10] += value * past / 10
+    return list(totals.values())
+
+
+@dataclass
+class Case:
+    """All that one run is given. An option that's None is left out."""
+
+    buyer: dict
+    master: list
+    roll: list
+    lamps: LampTable = EXAMPLE_LAMPS
+    length: float = None
+    cut: float = None
+    max_gap: float = None
+    under: str = None
+
+    def options(self):
+        given = {"--length": self.length, "--cut": self.cut, "--max-gap": self.max_gap, "--under": self.under}
+        return [word for name, value in given.items() if value is not None for word in (name, str(value))]
+
+    @cached_property
+    def shared_powers(self):
+        """Each lamp's power at the readings' wavelengths."""
+        return {name: tuple(shared(self.lamps.columns, power)) for name, power in self.lamps.powers.items()}
 
 
 @cache
@@ -83,17 +123,18 @@ def direction(reference, color):
 
 # The total, the limits and the reading's own distance from the master are in hundredths. The first
 # limit is for approval.
-Comparison = namedtuple("Comparison", "lamp position against total limits direction from_master")
+Comparison = namedtuple("Comparison", "lamp position against total limits direction distance_from_master")
 
 
-def compare(buyer, master, roll, tables=LAMPS):
-    """Yields each reading against the master, and against the first that's least like it."""
+def compare(case, readings):
+    """Yields each of these readings against the master, and against the first that's least like it."""
+    buyer = case.buyer
     for requirement in buyer["requirements"]:
         lamp = requirement["lamp"]
-        power = tuple(tables[lamp])
-        standard = lab(power, tuple(master))
-        colors = {f"{meters:g} m {lane}": lab(power, tuple(values)) for meters, lane, values in roll}
-        from_master = {
+        power = case.shared_powers[lamp]
+        standard = lab(power, tuple(case.master))
+        colors = {f"{meters:g} m {lane}": lab(power, tuple(values)) for meters, lane, values in readings}
+        distances = {
             position: hundredths_apart(buyer["formula"], standard, standard, color)
             for position, color in colors.items()
         }
@@ -106,7 +147,7 @@ def compare(buyer, master, roll, tables=LAMPS):
                 }
                 against = max(totals, key=totals.get)
                 off = direction(references[against], color)
-                yield Comparison(lamp, position, against, totals[against], limits, off, from_master[position])
+                yield Comparison(lamp, position, against, totals[against], limits, off, distances[position])
 
 
 def verdict_of(one):
@@ -126,7 +167,7 @@ def verdict_of_all(comparisons):
 def worst_of(comparisons):
     gravest = verdict_of_all(comparisons)
     deciding = [one for one in comparisons if verdict_of(one) == gravest]
-    return max(deciding, key=lambda one: (one.total - one.limits[0], one.from_master))
+    return max(deciding, key=lambda one: (one.total - one.limits[0], one.distance_from_master))
 
 
 def failure_table(title, failures):
@@ -137,21 +178,24 @@ def failure_table(title, failures):
     return lines
 
 
-def is_refused(buyer, roll, length):
-    if buyer["formula"] != "cielab" and buyer["formula"]["cmc"]["chroma"] < 1:
+def shown_lamps(case):
+    return [one["lamp"] for one in case.buyer["requirements"] if case.under in (None, one["lamp"])]
+
+
+def is_refused(case):
+    formula = case.buyer["formula"]
+    if formula != "cielab" and formula["cmc"]["chroma"] < 1:
         return True
-    distances = [meters for meters, _, _ in roll]
-    return length is not None and (min(distances), max(distances)) != (0, length)
+    distances = [meters for meters, _, _ in case.roll]
+    if case.length is not None and (min(distances), max(distances)) != (0, case.length):
+        return True
+    return not shown_lamps(case)
 
 
-def expected(buyer, master, roll, length, under=None, tables=LAMPS):
-    """Returns the exit code, and the whole report as the cells of each line."""
-    lamps = [one["lamp"] for one in buyer["requirements"] if under in (None, one["lamp"])]
-    if is_refused(buyer, roll, length) or not lamps:
-        return NO_VERDICT, []
-
-    comparisons = list(compare(buyer, master, roll, tables))
-    shown = [one for one in comparisons if one.lamp in lamps]
+def report_lines(case, comparisons):
+    """Returns the cells of each line of the report."""
+    names = shown_lamps(case)
+    shown = [one for one in comparisons if one.lamp in names]
     verdict = verdict_of_all(comparisons)
 
     lines = [["Verdict: " + verdict.replace("separate", "approve for separate")]]
@@ -161,22 +205,22 @@ def expected(buyer, master, roll, length, under=None, tables=LAMPS):
         lines.append([f"Worst: {where} is {worst.direction}"])
 
     lines += [[""], ["Largest differences"], ["lamp", "from master", "across roll"]]
-    for lamp in lamps:
+    for lamp in names:
         of_lamp = [one for one in comparisons if one.lamp == lamp]
         from_master = max(one.total for one in of_lamp if one.against == "master")
         across = max(one.total for one in of_lamp if one.against != "master")
         lines.append([lamp, decimal(from_master), decimal(across)])
 
     worse = []
-    for meters, lane, _ in roll:
+    for meters, lane, _ in case.roll:
         own = [one for one in comparisons if one.position == f"{meters:g} m {lane}"]
-        here = verdict_of_all(one for one in own if one.lamp in lamps)
+        here = verdict_of_all(one for one in own if one.lamp in names)
         if any(VERDICTS[verdict_of(one)] > VERDICTS[here] for one in own):
             worse.append(worst_of(own))
 
     lines += failure_table("Failures", [one for one in shown if verdict_of(one) != "approve"])
     lines += failure_table("Worse under other lamps", worse)
-    return VERDICTS[verdict], lines
+    return lines
 
 
 # The ends are in meters. The tests use only quarters of a meter, which a float holds exactly.
@@ -200,11 +244,13 @@ def rank(pieces):
     return saved, approved, -len(pieces), [(-piece.start, piece.end) for piece in pieces]
 
 
-def plan_rows(buyer, master, roll, cut, max_gap):
+def plan_rows(case):
+    roll, cut, max_gap = case.roll, case.cut, case.max_gap or 5
+
     @cache
     def verdict(*rows):
         readings = [one for one in roll if any(row[0] <= one[0] <= row[1] for row in rows)]
-        return verdict_of_all(compare(buyer, master, readings))
+        return verdict_of_all(compare(case, readings))
 
     distances = sorted({meters for meters, _, _ in roll})
     stretches = list(zip(distances, distances[1:]))
@@ -241,7 +287,7 @@ def plan_rows(buyer, master, roll, cut, max_gap):
 
 def plan_lines(rows):
     """Returns the cells of each line that a plan adds to the report."""
-    lines = [[""], ["Cutting plan"], ["from", "to", "meters", "use", "lot"]]
+    lines = [[""], ["Cutting plan"], PLAN_HEADINGS]
     for start, end, use, lot in rows:
         lines.append([f"{start:g}", f"{end:g}", f"{end - start:g}", use, lot])
     approved, separate = meters_of(rows, "approve"), meters_of(rows, "separate rooms")
@@ -250,25 +296,47 @@ def plan_lines(rows):
     return [*lines, [total]]
 
 
-def run(buyer, master, roll, length, options=(), lamps=EXAMPLE / "lamps.csv"):
-    """Returns the program's exit code and report, in the form above."""
-    Path("buyer.json").write_text(json.dumps(buyer))
-    with open("master.csv", "w") as file:
-        csv.writer(file).writerows([["sample", *WAVELENGTHS], ["master", *master]])
-    with open("roll.csv", "w") as file:
-        rows = [[meters, lane, *values] for meters, lane, values in roll]
-        csv.writer(file).writerows([["meters", "lane", *WAVELENGTHS], *rows])
+def expected(case):
+    """Returns the exit code, and all that's printed as the cells of each line."""
+    if is_refused(case):
+        return NO_VERDICT, []
+
+    comparisons = list(compare(case, case.roll))
+    plan = [] if case.cut is None else plan_lines(plan_rows(case))
+    return VERDICTS[verdict_of_all(comparisons)], report_lines(case, comparisons) + plan
+
+
+def write_table(name, header, rows):
+    with open(name, "w") as file:
+        csv.writer(file).writerows([header, *rows])
+
+
+def run(case):
+    """Returns the program's exit code and what it prints, in the form above."""
+    columns, powers = case.lamps
+    readings = [[meters, lane, *values] for meters, lane, values in case.roll]
+    write_table("roll.csv", ["meters", "lane", *WAVELENGTHS], readings)
+    write_table("master.csv", ["sample", *WAVELENGTHS], [["master", *case.master]])
+    write_table("lamps.csv", ["lamp", *columns], [[name, *power] for name, power in powers.items()])
+    Path("buyer.json").write_text(json.dumps(case.buyer))
 
     command = [os.environ["PROGRAM"], "roll.csv", "--master", "master.csv", "--buyer", "buyer.json"]
-    command += ["--lamps", lamps, "--weights", EXAMPLE / "weights.csv"]
-    command += [] if length is None else ["--length", str(length)]
-    done = subprocess.run([*command, *options], capture_output=True, text=True)
+    command += ["--lamps", "lamps.csv", "--weights", EXAMPLE / "weights.csv", *case.options()]
+    done = subprocess.run(command, capture_output=True, text=True)
     assert (done.stderr != "") == (done.returncode == NO_VERDICT), done
 
     # Only a plan's rows may be indented, since their first column is aligned right.
     report, title, plan = done.stdout.partition("Cutting plan\n")
     lines = (report + title).splitlines() + [line.lstrip() for line in plan.splitlines()]
     return done.returncode, [re.split(" {2,}", line) for line in lines]
+
+
+def check(number, case):
+    """Compares one run with the calculation, and returns what they agree on."""
+    actual, wanted = run(case), expected(case)
+    label = f"case {number}, for {case.buyer} with {case.options()}"
+    assert actual == wanted, f"{label}:\n{actual}\nbut expected\n{wanted}"
+    return actual
 
 
 def dyed(rng, base, strength):
@@ -293,7 +361,7 @@ def random_buyer(rng):
         "formula": rng.choice(["cielab", {"cmc": weights}, {"cmc": weights}]),
         "requirements": [
             {"lamp": lamp, "from_master": random_tolerance(rng), "across_roll": random_tolerance(rng)}
-            for lamp in rng.sample(list(LAMPS), rng.randint(1, len(LAMPS)))
+            for lamp in rng.sample(LAMP_NAMES, rng.randint(1, len(LAMP_NAMES)))
         ],
     }
 
@@ -306,25 +374,19 @@ def jumbled(rng, roll):
     return roll
 
 
-def check(case, buyer, master, roll, length=None):
-    """Compares one run with the calculation, and returns its exit code."""
-    actual, wanted = run(buyer, master, roll, length), expected(buyer, master, roll, length)
-    assert actual == wanted, f"case {case}, for {buyer}:\n{actual}\nbut expected\n{wanted}"
-    return actual[0]
-
-
 def check_random_rolls():
     rng, variety = random.Random(1), random.Random(2)
     codes = {"example": set(), "cielab": set(), "cmc": set()}
-    for case in range(200):
+    for number in range(200):
         master = dyed(rng, dyed(rng, [rng.choice([0.006, 0.05, 0.3])] * len(WAVELENGTHS), 2), 2)
         batch, unevenness = dyed(rng, master, 0.12), rng.choice([0.005, 0.04])
         roll = [(meters, lane, dyed(rng, batch, unevenness)) for meters in (0, 15) for lane in LANES]
 
-        codes["example"].add(check(case, EXAMPLE_BUYER, master, roll))
+        code, _ = check(number, Case(EXAMPLE_BUYER, master, roll))
+        codes["example"].add(code)
         for buyer in [random_buyer(variety) for _ in range(4)]:
-            formula = "cielab" if buyer["formula"] == "cielab" else "cmc"
-            codes[formula].add(check(case, buyer, master, jumbled(variety, roll)))
+            code, _ = check(number, Case(buyer, master, jumbled(variety, roll)))
+            codes["cielab" if buyer["formula"] == "cielab" else "cmc"].add(code)
 
     for kind, seen in codes.items():
         assert seen == set(VERDICTS.values()), f"every verdict should come up for {kind} buyers"
@@ -334,42 +396,26 @@ def check_refusals():
     """A length or a chroma weight gets a roll refused, or else leaves its report as it should be."""
     rng, codes = random.Random(3), set()
     master, distances = [0.2] * len(WAVELENGTHS), [0, 0, 0, 0.001, 15, 15.001]
-    for case in range(200):
+    for number in range(200):
         weights = {"lightness": rng.choice([0.5, 2]), "chroma": rng.choice([0.5, 0.99, 1, 1, 1, 2])}
         buyer = {**EXAMPLE_BUYER, "formula": {"cmc": weights}}
         read_at = sorted(set(rng.sample(distances, 3)))
         roll = [(meters, lane, dyed(rng, master, 0.02)) for meters in read_at for lane in LANES]
         length = rng.choice([None, read_at[-1], rng.choice(distances)])
-        codes.add(check(case, buyer, master, jumbled(rng, roll), length))
+        code, _ = check(number, Case(buyer, master, jumbled(rng, roll), length=length))
+        codes.add(code)
 
     assert codes == {NO_VERDICT, *VERDICTS.values()}, "every outcome should come up"
 
 
-def shared(columns, power):
-    """Hands each of a finer lamp's values to the two wavelengths beside it, by nearness."""
-    totals = dict.fromkeys(WAVELENGTHS, 0)
-    for nanometers, value in zip(columns, power):
-        past = nanometers % 10
-        totals[nanometers - past] += value * (10 - past) / 10
-        if past:
-            totals[nanometers - past + 10] += value * past / 10
-    return list(totals.values())
-
-
 def check_fine_lamps():
     rng = random.Random(6)
-    for case in range(60):
+    for number in range(60):
         columns = range(400, 701, rng.choice([1, 2, 5]))
-        fine = {lamp: [rng.choices([1, 300], [30, 1])[0] for _ in columns] for lamp in LAMPS}
-        with open("lamps.csv", "w") as file:
-            csv.writer(file).writerows([["lamp", *columns], *([lamp, *fine[lamp]] for lamp in fine)])
-
+        powers = {lamp: [rng.choices([1, 300], [30, 1])[0] for _ in columns] for lamp in LAMP_NAMES}
         buyer, master = random_buyer(rng), dyed(rng, [0.2] * len(WAVELENGTHS), 2)
         roll = [(0, lane, dyed(rng, master, 0.1)) for lane in LANES]
-        tables = {lamp: shared(columns, power) for lamp, power in fine.items()}
-        actual = run(buyer, master, roll, None, lamps="lamps.csv")
-        wanted = expected(buyer, master, roll, None, tables=tables)
-        assert actual == wanted, f"case {case}, for {buyer}:\n{actual}\nbut expected\n{wanted}"
+        check(number, Case(buyer, master, roll, lamps=LampTable(columns, powers)))
 
 
 def drifting_roll(rng, master):
@@ -387,22 +433,19 @@ def drifting_roll(rng, master):
 def check_plans():
     # This buyer is lax about the master and strict across the roll, which makes for many lots.
     limits = {"from_master": {"approve": 3}, "across_roll": {"approve": 0.5, "separate_rooms": 0.7}}
-    fitter = {"formula": "cielab", "requirements": [{"lamp": lamp, **limits} for lamp in LAMPS]}
+    fitter = {"formula": "cielab", "requirements": [{"lamp": lamp, **limits} for lamp in LAMP_NAMES]}
 
     rng, seen = random.Random(4), set()
-    for case in range(400):
+    for number in range(400):
         master = dyed(rng, [0.2] * len(WAVELENGTHS), 1)
         buyer = rng.choice([EXAMPLE_BUYER, fitter, fitter, random_buyer(rng)])
         roll = drifting_roll(rng, master)
         length, cut, max_gap = roll[-1][0], rng.choice([0.25, 1, 2, 3]), rng.choice([None, 2.5, 9])
-        options = ["--cut", str(cut)] + ([] if max_gap is None else ["--max-gap", str(max_gap)])
         rng.shuffle(roll)
 
-        rows = plan_rows(buyer, master, roll, cut, max_gap or 5)
-        code, report = expected(buyer, master, roll, length)
-        actual, wanted = run(buyer, master, roll, length, options), (code, report + plan_lines(rows))
-        assert actual == wanted, f"case {case}, with {options}:\n{actual}\nbut expected\n{wanted}"
-        seen.update(cell for row in rows for cell in (row.use, row.lot))
+        _, lines = check(number, Case(buyer, master, roll, length=length, cut=cut, max_gap=max_gap))
+        for *_, use, lot in lines[lines.index(PLAN_HEADINGS) + 1 : -1]:
+            seen.update([use, lot])
 
     assert seen >= {"approve", "separate rooms", *LEFTOVERS, "3"}, "every use should come up"
 
@@ -410,21 +453,14 @@ def check_plans():
 def check_one_lamp():
     """A chosen lamp shows its own rows and what's worse elsewhere. The verdict and any plan stay."""
     rng, seen = random.Random(5), set()
-    for case in range(300):
+    for number in range(300):
         master = dyed(rng, [0.2] * len(WAVELENGTHS), 1)
-        buyer, under = rng.choice([EXAMPLE_BUYER, random_buyer(rng)]), rng.choice(list(LAMPS))
+        buyer, under = rng.choice([EXAMPLE_BUYER, random_buyer(rng)]), rng.choice(LAMP_NAMES)
         roll = jumbled(rng, drifting_roll(rng, master))
-        length, options = max(meters for meters, _, _ in roll), ["--under", under]
+        length, cut = max(meters for meters, _, _ in roll), 1 if rng.random() < 0.3 else None
 
-        code, lines = expected(buyer, master, roll, length, under)
+        code, lines = check(number, Case(buyer, master, roll, length=length, cut=cut, under=under))
         seen.add((code, ["Failures"] in lines))
-        if rng.random() < 0.3:
-            options += ["--cut", "1"]
-            if code != NO_VERDICT:
-                lines += plan_lines(plan_rows(buyer, master, roll, cut=1, max_gap=5))
-
-        actual, wanted = run(buyer, master, roll, length, options), (code, lines)
-        assert actual == wanted, f"case {case}, with {options}:\n{actual}\nbut expected\n{wanted}"
 
     assert {code for code, _ in seen} == {NO_VERDICT, *VERDICTS.values()}, "every outcome should come up"
     assert seen >= {(3, False), (4, False)}, "a lamp that isn't shown should decide some verdicts"
@@ -440,7 +476,7 @@ def check_long_plans():
     ]:
         roll = [(m, lane, [level_at(m)] * len(WAVELENGTHS)) for m in range(1000) for lane in LANES]
         began = time.monotonic()
-        _, lines = run(EXAMPLE_BUYER, master, roll, 999, ["--cut", "1"])
+        _, lines = run(Case(EXAMPLE_BUYER, master, roll, length=999, cut=1))
         seconds = time.monotonic() - began
         total = f"Total: {approved} m approve, 0 m separate rooms, {999 - approved} m left over"
         assert lines[-1] == [total], f"{name}: {lines[-1]}"
@@ -453,7 +489,7 @@ def check_long_roll():
     roll = [(meters, lane, master) for meters in range(1000) for lane in LANES]
     roll[2000] = (666, "right", [0.26] * len(WAVELENGTHS))
 
-    code, lines = run(EXAMPLE_BUYER, master, roll, length=999)
+    code, lines = run(Case(EXAMPLE_BUYER, master, roll, length=999))
     failures = lines[lines.index(HEADINGS) + 1 :]
     assert code == VERDICTS["redye"]
     assert [row[:2] for row in failures if row[2] == "master"] == [
