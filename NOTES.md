@@ -21,7 +21,6 @@
 
 ## Other rules
 **Judging**
-- Separate rooms is earned by the buyer's second, wider limit: a roll gets it if it misses a first limit, but keeps within the second ones under every required lamp. Where there's no second limit, any miss means a redye.
 - A difference is rounded up to a hundredth, after anything under half a millionth is dropped as arithmetic noise. One that equals its limit passes.
 - CMC's units of lightness, chroma and hue always come from the master, even between two readings, so the order of those two doesn't matter.
 - Wavelengths outside 400 to 700 nm count like any others.
@@ -48,5 +47,7 @@
 4. Each required lamp in the buyer's order: no table or several, a wrong range or step, and wavelengths that differ from the weights' and then from the master's. If a lamp matches the weights but gives no white, the rest of this step is skipped.
 5. Weights that aren't an observer's.
 6. That lamp which gives no white.
-7. A fault in the roll's file. One in its length comes before a position that's read twice or a lane that's unread, and the readings' wavelengths come last.
-8. A lamp for `--under` that the buyer doesn't require.
+7. A roll's file that isn't well formed.
+8. A fault in the roll's length: `0 m left` unread, the left edge at that length unread, and then the file's first reading beyond it.
+9. A position that's read twice, a lane that's unread, and then a reading at other wavelengths.
+10. A lamp for `--under` that the buyer doesn't require.

@@ -19,7 +19,9 @@ expect_line() {
 expect_exit 0 roll-good.csv
 expect_line 'Verdict: approve'
 
+# This is the first report that README.md shows.
 expect_exit 3 roll-edges.csv
+sed -n '/^    Verdict: approve for/,/^    daylight  30 m right /p' "$example/../README.md" | cut -c 5- | diff - out
 expect_line 'Verdict: approve for separate rooms'
 expect_line 'Worst: 30 m right against 30 m left under daylight is 1.63 darker, .*'
 
